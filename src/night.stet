@@ -1,0 +1,143 @@
+// One round: its candidates, the traces that are heard, the clock, and the names given.
+import ./schedule { Pass, Schedule }
+import ./signal { Motion, Signal }
+
+// A craft is known by its position, which is the same in the fleet and in each night's schedule.
+pub type Name = craft(Size) | ground
+
+// A name that the player committed, and the tick at which they did.
+pub data Call { name: Name, at: Int }
+
+pub data Trace { source: Name, signal: Signal, call: Call? = none }
+
+pub const best_points = 150
+
+// What a right name earns at that tick. It's the same for every kind of trace of the same age.
+pub fn Trace.worth_at(self, tick: Int) -> Int { best_points - (tick - @signal.rise) }
+
+pub fn Trace.is_named_right(self) -> Bool { @call is some(call) and call.name == @source }
+
+pub fn Trace.points(self) -> Int {
+  claim result == match @call {
+    some(call) if call.name == @source => 150 - (call.at - @signal.rise)
+    else => 0
+  }
+
+  if @call is some(call) and @is_named_right() { @worth_at(call.at) } else { 0 }
+}
+
+// Every signal has set before its worth runs out.
+fn is_short_enough(signal: Signal) -> Bool { signal.set - signal.rise <= best_points }
+
+spec fn is_honest(trace: Trace, passes: [Pass]) -> Bool {
+  match trace.source {
+    :ground => trace.signal.motion is none
+    :craft(index) => index < passes.size
+      and trace.signal.motion is some(motion)
+      and motion.closest == passes[index].closest.actual
+      and motion.height == passes[index].craft.height.actual
+      and match passes[index].craft.tumble {
+        some(tumble) => motion.tumble is some(tenths) and tenths == tumble.actual
+        none => motion.tumble is none
+      }
+  }
+}
+
+// The traces are in the order that they appear.
+pub type Night {
+  pub readonly schedule: Schedule,
+  pub readonly traces: List<Trace> = [],
+  pub readonly now: Int = 0,
+}
+  // A trace moves and spins as the craft that's its right name does, and interference doesn't move.
+  claim every trace in @traces { is_honest(trace, @schedule.passes) }
+  // A name is given while its trace is on the air, and a right one always earns something.
+  claim every trace in @traces {
+    trace.signal.set - trace.signal.rise <= best_points
+      and if trace.call is some(call) { trace.signal.rise <= call.at < trace.signal.set }
+  }
+
+pub fn Night.new(take schedule: Schedule) -> Night { Night { schedule } }
+
+fn insert_by_rise(edit traces: List<Trace>, trace: Trace) {
+  require is_short_enough(trace.signal)
+
+  traces.insert(traces.count(other => other.signal.rise <= trace.signal.rise), trace)
+}
+
+// Makes that candidate transmit as it passes.
+pub fn Night.add_craft(edit self, index: Size, lane: Int) {
+  pass = @schedule.passes[index]
+  motion = Motion {
+    closest: pass.closest.actual,
+    height: pass.craft.height.actual,
+    tumble: pass.craft.tumble?.actual,
+  }
+
+  insert_by_rise(edit @traces, Trace {
+    source: :craft(index),
+    signal: Signal.of_craft(motion, lane),
+  })
+}
+
+pub fn Night.add_interference(edit self, rise: Int, set: Int, lane: Int) {
+  insert_by_rise(edit @traces, Trace {
+    source: :ground,
+    signal: Signal { lane, rise, set, motion: none },
+  })
+}
+
+pub fn Night.tick(edit self) {
+  // Time alone changes no name and no score.
+  claim @traces == old @traces and @now == old @now + 1
+
+  @now += 1
+}
+
+// Whether that trace can be named now.
+pub fn Night.is_open(self, index: Size) -> Bool {
+  @traces.get(index) is some(trace) and trace.call is none and trace.signal.is_on_air(@now)
+}
+
+// Gives a trace its name for good. Returns false, and changes nothing, if it isn't open.
+pub fn Night.commit(edit self, index: Size, name: Name) -> Bool {
+  claim result
+    == ((old @traces).get(index) is some(trace)
+      and trace.call is none
+      and trace.signal.rise <= @now < trace.signal.set)
+  claim @now == old @now and @traces.size == (old @traces).size
+  claim every i in 0..@traces.size {
+    @traces[i]
+      == if result and i == index {
+        Trace { ..(old @traces)[i], call: Call { name, at: @now } }
+      } else {
+        (old @traces)[i]
+      }
+  }
+
+  // The harm to rule out: a trace scores again, or loses what it has scored.
+  claim every i in 0..@traces.size {
+    if (old @traces)[i].call is not none { @traces[i] == (old @traces)[i] }
+  }
+
+  if not @is_open(index) { return false }
+  @traces[index].call = Call { name, at: @now }
+  true
+}
+
+pub fn Night.score(self) -> Int { @traces.sum(trace => trace.points()) }
+
+// Of two right names for one trace, the earlier earns more.
+pub proof fn earlier_earns_more(trace: Trace, early: Int, late: Int) {
+  require early < late
+
+  claim Trace { ..trace, call: Call { name: trace.source, at: early } }.points()
+    > Trace { ..trace, call: Call { name: trace.source, at: late } }.points()
+}
+
+// However late it comes, a right name beats a wrong one.
+pub proof fn right_names_pay(night: Night, index: Size) {
+  require index < night.traces.size and night.traces[index].is_named_right()
+
+  claim 0 < night.traces[index].points() <= 150
+}
