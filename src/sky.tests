@@ -1,0 +1,50 @@
+fn night_of(seed: Int, crowding: Crowding) -> Night {
+  var rng = random.new(seed)
+  craft = fleet.deal(edit rng)
+  make_night(craft, crowding, edit rng)
+}
+
+test "every candidate but one is heard once, among the interference" (seed: Int) {
+  for crowding in nights {
+    made = night_of(seed, crowding)
+    heard = made.traces.map(trace => trace.source).filter(source => source is not :ground)
+    expect made.schedule.passes.size == crowding.candidates
+    expect heard.size == crowding.candidates - 1 and Set.of(heard).size == heard.size
+    expect made.traces.size == heard.size + crowding.interferers
+  }
+}
+
+test "traces appear in order, soon after the start, each at its own frequency" (seed: Int) {
+  for crowding in nights {
+    made = night_of(seed, crowding)
+    expect made.traces.map(trace => trace.signal.rise).is_sorted()
+    expect made.traces[0].signal.rise - made.now == 3
+    expect Set.of(made.traces.map(trace => trace.signal.lane)).size == made.traces.size
+  }
+}
+
+test "no trace leaves the band" (seed: Int) {
+  for trace in night_of(seed, nights[4]).traces {
+    for tick in trace.signal.rise..trace.signal.set {
+      expect 1.0 < trace.signal.khz_at(F64(tick)) < signal.band_khz - 1.0
+    }
+  }
+}
+
+fn most_at_once(made: Night) -> Int {
+  counts = made.traces.map(latest => {
+    made.traces.count(trace => trace.signal.is_on_air(latest.signal.rise))
+  })
+
+  counts.max() else panic("a night has traces")
+}
+
+test "each night is more crowded than the last, on the whole" {
+  var previous = 0
+  for crowding in nights {
+    var total = 0
+    for seed in 0..50 { total += most_at_once(night_of(seed, crowding)) }
+    expect total > previous
+    previous = total
+  }
+}
