@@ -125,6 +125,10 @@ pub fn Night.commit(edit self, index: Size, name: Name) -> Bool {
   true
 }
 
+pub fn Night.is_over(self) -> Bool {
+  @traces.all(trace => trace.call is not none or trace.signal.set <= @now)
+}
+
 pub fn Night.score(self) -> Int { @traces.sum(trace => trace.points()) }
 
 // Of two right names for one trace, the earlier earns more.

@@ -1,0 +1,67 @@
+// A whole game: its nights, and the fixes that carry over from one to the next.
+import random
+import ./fleet
+import ./night { Name, Night }
+import ./schedule { Prediction }
+import ./sky
+
+// `fixes` counts each craft's right names.
+pub type Season {
+  pub readonly seed: Int,
+  pub readonly past: List<Night>,
+  pub readonly tonight: Night,
+  pub readonly to_come: List<Night>,
+  pub readonly fixes: List<Size>,
+}
+
+pub fn Season.new(seed: Int) -> Season {
+  var rng = random.new(seed)
+  craft = fleet.deal(edit rng)
+  var to_come = List<Night>()
+  for crowding in sky.nights { to_come.push(sky.make_night(craft, crowding, edit rng)) }
+  tonight = to_come.remove(0)
+  Season { seed, past: [], tonight, to_come, fixes: List.filled(craft.size, 0) }
+}
+
+// What the catalog says of one of tonight's candidates.
+pub fn Season.prediction(self, craft: Size) -> Prediction {
+  @tonight.schedule.passes[craft].prediction(@fixes[craft])
+}
+
+pub fn Season.tick(edit self) { @tonight.tick() }
+
+// Names one of tonight's traces, if it's open.
+pub fn Season.commit(edit self, trace: Size, name: Name) {
+  // A right name gives that craft one more fix. Nothing else gives or takes one.
+  claim @fixes.size == (old @fixes).size
+  claim every craft in 0..@fixes.size {
+    @fixes[craft]
+      == (old @fixes)[craft]
+        + if (old @tonight).is_open(trace)
+            and (old @tonight).traces[trace].source == name
+            and name == :craft(craft) {
+              1
+            } else {
+              0
+            }
+  }
+
+  claim @past == old @past
+
+  if @tonight.commit(trace, name) and @tonight.traces[trace].is_named_right() {
+    if name is :craft(craft) { @fixes[craft] += 1 }
+  }
+}
+
+pub fn Season.begin_next_night(edit self) {
+  require @tonight.is_over() and not @to_come.is_empty()
+
+  // The night's scores are put away as they stand, and its fixes are kept.
+  claim @past == old @past + [old @tonight] and @fixes == old @fixes
+
+  @past.push(replace(edit @tonight, @to_come.remove(0)))
+}
+
+pub fn Season.night_number(self) -> Int { @past.size + 1 }
+
+pub fn Season.score(self) -> Int { @past.sum(night => night.score()) + @tonight.score() }

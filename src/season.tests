@@ -1,0 +1,54 @@
+import ./estimate { Range }
+
+fn width(range: Range) -> Int { range.high - range.low }
+
+fn wait_for_first_trace(edit season: Season) {
+  while not season.tonight.is_open(0) { season.tick() }
+}
+
+test "a perfect season scores every trace, and each name tightens its craft" (seed: Int) {
+  var season = Season.new(seed)
+  loop {
+    for index in 0..season.tonight.traces.size {
+      while not season.tonight.is_open(index) { season.tick() }
+      source = season.tonight.traces[index].source
+      before = copy season
+      season.commit(index, source)
+      for craft in 0..season.tonight.schedule.passes.size {
+        (was, now) = (before.prediction(craft), season.prediction(craft))
+        if source == :craft(craft) {
+          expect width(now.closest) < width(was.closest) and width(now.height) < width(was.height)
+          if (now.tumble, was.tumble) is (some(a), some(b)) { expect width(a) < width(b) }
+        } else {
+          expect now == was
+        }
+      }
+    }
+
+    if season.to_come.is_empty() { break }
+    season.begin_next_night()
+  }
+
+  expect season.night_number() == 5 and season.score() == 150 * (4 + 6 + 8 + 10 + 11)
+}
+
+test "a wrong name tightens nothing, and nor does a second try" {
+  var season = Season.new(1)
+  wait_for_first_trace(edit season)
+  source = season.tonight.traces[0].source
+  season.commit(0, if source == :craft(0) { :craft(1) } else { :craft(0) })
+  season.commit(0, source)
+  expect season.fixes.sum() == 0 and season.score() == 0
+}
+
+test "a night with no names ends when its last trace sets" {
+  var season = Season.new(1)
+  while not season.tonight.is_over() { season.tick() }
+  expect season.tonight.traces.map(trace => trace.signal.set).max() == season.tonight.now
+}
+
+test "a seed always gives the same season" (seed: Int) {
+  expect Season.new(seed) == Season.new(seed)
+}
+
+expect sky.nights.size <= estimate.max_fixes
