@@ -1,0 +1,150 @@
+// The radio display. Frequency runs across, the present is at the top, and the past creeps down.
+// It's drawn in Braille, which has two dots across and four down in each cell.
+import random
+import extra/tui { Frame, Style }
+import ./night { Night, Trace }
+import ./signal { Signal, band_khz, ticks_per_second }
+
+const dots_across = 2
+const dots_down = 4
+const dot_bits: [[u32; 2]; 4] = [[0x01, 0x08], [0x02, 0x10], [0x04, 0x20], [0x40, 0x80]]
+const blank_braille: u32 = 0x2800
+
+const gutter_columns = 4
+const backdrop = Style { background: :numbered(16) }
+const scale_style = Style { ..backdrop, color: :numbered(244) }
+
+// A cell has one color, so it shows only the dots of the latest of these layers. That also keeps
+// the selected trace's fades clear where another crosses it. Shades run from weak to strong, and
+// `is_dim` keeps the layers apart on a terminal without color.
+table Layer | shades: [u8; 3] | is_dim: Bool {
+  noise     | [236, 238, 240] | true
+  wrong     | [52, 88, 124]   | true
+  right     | [22, 28, 34]    | true
+  open      | [31, 38, 87]    | false
+  selected  | [178, 220, 229] | false
+}
+
+data Cell { dots: u32 = 0, layer: Layer = :noise, strength: F64 = 0.0 }
+
+type Plot { columns: Size, rows: Size, now: Int, cells: List<Cell> }
+
+fn Plot.new(columns: Size, rows: Size, now: Int) -> Plot {
+  Plot { columns, rows, now, cells: List.filled(columns * rows, Cell {}) }
+}
+
+fn Plot.oldest(self) -> Int { @now - @rows * dots_down + 1 }
+
+fn Plot.dot_at(self, khz: F64) -> Int {
+  width = @columns * dots_across
+  (khz / band_khz * F64(width)).floor().to_int_clamped(0, width - 1)
+}
+
+fn Plot.mark(edit self, x: Int, tick: Int, layer: Layer, strength: F64) {
+  y = @now - tick
+  edit cell = @cells[y / dots_down * @columns + x / dots_across]
+  if Int(layer) < Int(cell.layer) { return }
+  if layer != cell.layer { cell = Cell { layer } }
+  cell.dots |= dot_bits[y % dots_down][x % dots_across]
+  cell.strength = max(cell.strength, strength)
+}
+
+// A line's noise depends only on its tick, so it creeps down with the traces.
+fn Plot.add_noise(edit self) {
+  for tick in @oldest()..=@now {
+    var rng = random.new(tick)
+    for _ in 0..rng.below(3) {
+      @mark(@dot_at(rng.float() * band_khz), tick, :noise, rng.float())
+    }
+  }
+}
+
+fn Plot.add_signal(edit self, heard: Signal, layer: Layer) {
+  for tick in @oldest()..=@now {
+    strength = heard.strength_at(tick) else continue
+
+    // A fast slide crosses several dots in one tick.
+    from = @dot_at(heard.khz_at(F64(tick) + 0.5))
+    to = @dot_at(heard.khz_at(F64(tick) - 0.5))
+    for x in from..max(to, from + 1) { @mark(x, tick, layer, strength) }
+  }
+}
+
+fn Cell.style(self) -> Style {
+  shade = @layer.shades[(@strength * 3.0).floor().to_int_clamped(0, 2)]
+  Style { ..backdrop, color: :numbered(shade), dim: @layer.is_dim, bold: @layer is :selected }
+}
+
+fn Cell.glyph(self) -> Char {
+  Char.of(blank_braille + @dots) else panic("every Braille pattern is a character")
+}
+
+// Nothing about an open trace's layer depends on what it really is.
+fn layer_of(trace: Trace, is_selected: Bool) -> Layer {
+  if is_selected {
+    :selected
+  } else if trace.call is none {
+    :open
+  } else if trace.is_named_right() {
+    :right
+  } else {
+    :wrong
+  }
+}
+
+pub fn letter(trace: Size) -> Char { Char(u8('A' + trace)) }
+
+// Puts each open trace's letter above it, or as near as the other letters allow.
+fn draw_letters(edit frame: Frame, plot: Plot, tonight: Night, selected: Size?) {
+  var free = List.filled_by(plot.columns, column => column)
+  for index, trace in tonight.traces {
+    if not tonight.is_open(index) { continue }
+    wanted = plot.dot_at(trace.signal.khz_at(F64(tonight.now))) / dots_across
+    nearest = free.find_min_by(column => (column - wanted).abs()) else return
+    is_selected = selected == index
+    shade = layer_of(trace, is_selected).shades[2]
+    style = Style { ..backdrop, color: :numbered(shade), bold: true, reverse: is_selected }
+    frame.put(gutter_columns + free.remove(nearest), 0, "{letter(index)}", style)
+  }
+}
+
+fn draw_scales(edit frame: Frame, plot: Plot) {
+  for tick in max(plot.oldest(), 0)..=plot.now {
+    if tick % (10 * ticks_per_second) == 0 {
+      row = 1 + (plot.now - tick) / dots_down
+      frame.put(0, row, "{tick / ticks_per_second}".pad_start(gutter_columns - 1), scale_style)
+    }
+  }
+
+  bottom = frame.rows - 1
+  frame.put(0, 0, "sec", scale_style)
+  frame.put(0, bottom, "kHz " + "─".repeat(plot.columns), scale_style)
+  for khz in [0, 10, 20, 30] {
+    frame.put(gutter_columns + plot.dot_at(F64(khz)) / dots_across, bottom, "┴{khz}", scale_style)
+  }
+}
+
+pub fn draw(edit frame: Frame, tonight: Night, selected: Size?) {
+  if frame.columns <= gutter_columns or frame.rows <= 2 { return }
+
+  var plot = Plot.new(frame.columns - gutter_columns, frame.rows - 2, tonight.now)
+  plot.add_noise()
+  for index, trace in tonight.traces {
+    plot.add_signal(trace.signal, layer_of(trace, selected == index))
+  }
+
+  for row in 0..frame.rows { frame.put(0, row, " ".repeat(frame.columns), backdrop) }
+  for at, cell in plot.cells {
+    if cell.dots != 0 {
+      frame.put(
+        gutter_columns + at % plot.columns,
+        1 + at / plot.columns,
+        "{cell.glyph()}",
+        cell.style(),
+      )
+    }
+  }
+
+  draw_scales(edit frame, plot)
+  draw_letters(edit frame, plot, tonight, selected)
+}
