@@ -17,6 +17,9 @@ pub fn Trace.worth_at(self, tick: Int) -> Int { best_points - (tick - @signal.ri
 
 pub fn Trace.is_named_right(self) -> Bool { @call is some(call) and call.name == @source }
 
+// Whether it has been named, or has set without a name.
+pub fn Trace.is_settled(self, now: Int) -> Bool { @call is not none or @signal.set <= now }
+
 pub fn Trace.points(self) -> Int {
   claim result == match @call {
     some(call) if call.name == @source => 150 - (call.at - @signal.rise)
@@ -125,9 +128,7 @@ pub fn Night.commit(edit self, index: Size, name: Name) -> Bool {
   true
 }
 
-pub fn Night.is_over(self) -> Bool {
-  @traces.all(trace => trace.call is not none or trace.signal.set <= @now)
-}
+pub fn Night.is_over(self) -> Bool { @traces.all(trace => trace.is_settled(@now)) }
 
 pub fn Night.score(self) -> Int { @traces.sum(trace => trace.points()) }
 

@@ -1,7 +1,5 @@
 // These tests read the dots back from the drawn frame, at the width of the smallest screen.
-import ./schedule { Pass }
 import ./season { Season }
-import ./sky
 
 // The selected trace's dots, as (tick, x), from the oldest. Its cells are the only bold ones.
 fn dots_drawn(tonight: Night, index: Size) -> List<(Int, Int)> {
