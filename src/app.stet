@@ -39,9 +39,7 @@ pub fn App.proceed(edit self) {
 }
 
 fn App.open_traces(self) -> List<Size> {
-  List
-    .filled_by(@season.tonight.traces.size, index => Size(index))
-    .filter(index => @season.tonight.is_open(index))
+  @season.tonight.traces_where(trace => trace.is_open(@season.tonight.now))
 }
 
 pub fn App.tick(edit self) {

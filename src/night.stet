@@ -17,6 +17,8 @@ pub fn Trace.worth_at(self, tick: Int) -> Int { best_points - (tick - @signal.ri
 
 pub fn Trace.is_named_right(self) -> Bool { @call is some(call) and call.name == @source }
 
+pub fn Trace.is_open(self, now: Int) -> Bool { @call is none and @signal.is_on_air(now) }
+
 // Whether it has been named, or has set without a name.
 pub fn Trace.is_settled(self, now: Int) -> Bool { @call is not none or @signal.set <= now }
 
@@ -99,7 +101,7 @@ pub fn Night.tick(edit self) {
 
 // Whether that trace can be named now.
 pub fn Night.is_open(self, index: Size) -> Bool {
-  @traces.get(index) is some(trace) and trace.call is none and trace.signal.is_on_air(@now)
+  @traces.get(index) is some(trace) and trace.is_open(@now)
 }
 
 // Gives a trace its name for good. Returns false, and changes nothing, if it isn't open.
@@ -126,6 +128,16 @@ pub fn Night.commit(edit self, index: Size, name: Name) -> Bool {
   if not @is_open(index) { return false }
   @traces[index].call = Call { name, at: @now }
   true
+}
+
+// The positions of the traces that pass the test.
+pub fn Night.traces_where(self, is_wanted: fn(Trace) -> Bool) -> List<Size> {
+  var found = List<Size>()
+  for index, trace in @traces {
+    if is_wanted(trace) { found.push(index) }
+  }
+
+  found
 }
 
 pub fn Night.is_over(self) -> Bool { @traces.all(trace => trace.is_settled(@now)) }

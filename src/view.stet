@@ -3,6 +3,8 @@ import extra/term_ui as ui
 import extra/tui { Style }
 import ./app { App }
 import ./catalog
+import ./night { Night }
+import ./reports
 import ./signal { ticks_per_second }
 import ./sky
 import ./waterfall
@@ -10,6 +12,7 @@ import ./waterfall
 const min_columns = 80
 const min_rows = 24
 const sidebar_columns = 35
+const verdicts_shown = 4
 const ticks_to_skip = 4
 
 // This runs again after every key or timer, so the state only changes inside a handler.
@@ -70,7 +73,11 @@ fn layout(state: App) {
     ui.column(width: :fixed(sidebar_columns), () => {
       catalog.show(state)
       ui.label("")
-      selection(state)
+      if state.phase() is :listening {
+        selection(state)
+        ui.spacer()
+        latest_verdicts(state.season.tonight)
+      }
     })
   })
 
@@ -90,13 +97,38 @@ fn title_bar(state: App) {
 
 // The display is covered in a pause, or a trace could be studied for free.
 fn main_pane(state: App) {
-  if state.phase() is :listening {
-    ui.canvas((edit frame) => waterfall.draw(edit frame, state.season.tonight, state.selected))
+  season = state.season
+  match state.phase() {
+    :listening =>
+      ui.canvas((edit frame) => waterfall.draw(edit frame, season.tonight, state.selected))
+    :paused => page(() => reports.briefing(season))
+    :night_over => page(() => reports.night_over(season))
+    :season_over => page(() => {
+      reports.night_over(season)
+      reports.season_over(season)
+    })
   }
+}
+
+fn page(contents: fn()) {
+  ui.panel("", height: :fill, padding: (1, 0), border_style: Style { dim: true }, contents)
 }
 
 fn selection(state: App) {
   tonight = state.season.tonight
-  index = state.selected else return
-  ui.label("Trace {waterfall.letter(index)}, worth {tonight.traces[index].worth_at(tonight.now)}")
+  index = state.selected else return ui.label("No trace is selected", style: Style { dim: true })
+  trace = tonight.traces[index]
+  ui.label(
+    "Trace {waterfall.letter(index)}, since {trace.signal.rise / ticks_per_second} s, worth {trace.worth_at(tonight.now)}",
+    style: Style { bold: true, color: :yellow },
+  )
+}
+
+// The traces that were settled most recently, from the latest.
+fn latest_verdicts(tonight: Night) {
+  settled = tonight.traces_where(trace => trace.is_settled(tonight.now))
+  latest = settled.sorted_by(
+    index => -(tonight.traces[index].call?.at else tonight.traces[index].signal.set)
+  )
+  for index in latest.first_items(verdicts_shown) { reports.verdict(index, tonight) }
 }

@@ -74,3 +74,57 @@ test "the catalog shows each craft's ranges" {
   game = Game.new(1)
   expect game.screen.contains("2 Thimble {catalog.features(game.state.season.prediction(1))}")
 }
+
+test "the player is told at once what a trace was" {
+  var game = Game.new(3)
+  game.press(" .2\r")
+  expect game.screen.contains("A Thimble  right, +149")
+  while not game.state.season.tonight.is_open(1) { game.press(".") }
+  game.press("b3\r")
+  expect game.screen.contains("wrong: you said Moth")
+  while game.state.phase() is :listening { game.press(".") }
+  expect game.screen.contains("Night 1: 1 of 4 right, 149 points")
+  expect game.screen.count("set without a name") == 2
+}
+
+test "a whole season can be played by its keys, and nothing is cut off" {
+  var game = Game.new(each(1, 2))
+  while game.state.phase() is not :season_over {
+    if game.state.phase() is not :listening {
+      game.press(" ")
+    } else if game.state.season.tonight.traces.find_where(
+      trace => trace.is_open(game.state.season.tonight.now)
+    ) is some(trace) {
+      game.press("{waterfall.letter(trace)}{game.right_key(trace)}\r")
+    } else {
+      game.press(".")
+    }
+
+    expect not game.screen.contains("…")
+  }
+
+  expect game.screen.contains("The season: 39 of 39 right")
+  expect game.screen.contains("Keeper of the Catalog") and game.screen.contains("--seed")
+}
+
+test "whatever is pressed, a name once given stays, and the score never falls" (
+  seed: Int,
+  choices: List<u8>,
+) {
+  var game = Game.new(seed)
+  game.press(" ....")
+  keys = [
+    "a", "b", "c", "0", "1", "2", "9", "\r", "\r", "\r", " ", ".", "......", "\x1b[A", "\x1b[B",
+    "\x1b[C", "\x1b[D",
+  ]
+  for choice in choices {
+    before = copy game.state.season
+    game.press(keys[choice % keys.size])
+    after = game.state.season
+    expect after.score() >= before.score()
+    same_night = after.past.get(before.past.size) else after.tonight
+    for index, trace in before.tonight.traces {
+      if trace.call is not none { expect same_night.traces[index] == trace }
+    }
+  }
+}

@@ -1,0 +1,82 @@
+// What takes the display's place before a night, in a pause, and afterward.
+import extra/term_ui as ui
+import extra/tui { Style }
+import ./catalog
+import ./night { Night, Trace }
+import ./season { Season }
+import ./waterfall
+
+const heading = Style { bold: true }
+const example = Style { color: :cyan }
+
+const examples: List<Text> = [
+  " ⡇         ⠘⡄        ⠣            ⡇",
+  " ⢣          ⠘⡄        ⢠           ⡇",
+  "  ⠉⠒⠒⠤⢄⡀     ⠈⢢        ⠁          ⡇",
+  "       ⠈⢆      ⠱⡀       ⠈⠆        ⡇",
+  "        ⢸       ⠱⡀        ⢄       ⡇",
+]
+
+pub fn briefing(game: Season) {
+  ui.label("Night {game.night_number()}: press Space to listen", style: heading)
+  ui.label("")
+  ui.text(
+    "Traces creep down from the top. A craft slides left as it passes, fastest at its pass time. It appears 19 to 28 s before."
+  )
+  ui.label("")
+  for line in examples { ui.label(line, style: example) }
+  ui.label("    low     high    tumbling   ground")
+  ui.label("")
+  ui.text(
+    "Select a trace, pick a name to compare it with, and press Enter. You get one try, and sooner earns more. A right name tightens that craft's predictions."
+  )
+  ui.label("")
+  ui.text("One craft in the catalog keeps silent.")
+}
+
+// One line on what a settled trace was, and what the player made of it.
+pub fn verdict(index: Size, tonight: Night) {
+  trace = tonight.traces[index]
+  start = "{waterfall.letter(index)} {catalog.title_of(trace.source, tonight).pad_end(8)}"
+  match trace.call {
+    none => ui.label("{start} set without a name", style: Style { dim: true })
+    some(_) if trace.is_named_right() =>
+      ui.label("{start} right, +{trace.points()}", style: Style { color: :green })
+    some(call) => ui.label(
+      "{start} wrong: you said {catalog.title_of(call.name, tonight)}",
+      style: Style { color: :red },
+    )
+  }
+}
+
+fn count_right(traces: [Trace]) -> Int { traces.count(trace => trace.is_named_right()) }
+
+fn tally(traces: [Trace]) -> Text { "{count_right(traces)} of {traces.size} right" }
+
+pub fn night_over(game: Season) {
+  tonight = game.tonight
+  ui.label(
+    "Night {game.night_number()}: {tally(tonight.traces)}, {tonight.score()} points",
+    style: heading,
+  )
+  ui.label("")
+  for index in 0..tonight.traces.size { verdict(index, tonight) }
+  ui.label("")
+}
+
+table rank(percent_of_best: Int) -> Str {
+  ..=19   => "Static Collector"
+  20..=39 => "Backyard Listener"
+  40..=59 => "Night Watcher"
+  60..=74 => "Doppler Reader"
+  else    => "Keeper of the Catalog"
+}
+
+pub fn season_over(game: Season) {
+  traces = game.past.flat_map(past => copy past.traces) + game.tonight.traces
+  percent = game.score() * 100 / (traces.size * night.best_points)
+  ui.label("The season: {tally(traces)}, {game.score()} points", style: heading)
+  ui.label("Your rank: {rank(percent)}", style: Style { bold: true, color: :yellow })
+  ui.label("")
+  ui.label("To hear it again, use --seed {game.seed}")
+}
