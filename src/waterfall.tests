@@ -1,4 +1,5 @@
 // These tests read the dots back from the drawn frame, at the width of the smallest screen.
+import ./schedule { Pass }
 import ./season { Season }
 
 // The selected trace's dots, as (tick, x), from the oldest. Its cells are the only bold ones.
@@ -72,7 +73,15 @@ fn looks_different(a: Reading, b: Reading) -> Bool {
 
 fn last_night(seed: Int) -> Night { Season.new(seed).to_come[3] }
 
-test "each drawn trace shows its own craft's pass time and tumble" (seed: Int) {
+// Where a pass is across the 78 dots, from the angle at which the station sees it.
+fn true_x(pass: Pass, lane: Int, tick: F64) -> F64 {
+  height = F64(pass.craft.height.actual)
+  speed = (398_600.0 / (6371.0 + height)).sqrt()
+  angle = (speed * 7.0 * (tick - F64(pass.closest.actual * 2)) / height).atan()
+  (F64(lane) - 0.9 * speed * (1.0 + angle.sin())) * 78.0 / 40.0
+}
+
+test "each drawn trace shows its own craft's pass time, height and tumble" (seed: Int) {
   tonight = last_night(seed)
   for index, trace in tonight.traces {
     reading = read_trace(tonight, index)
@@ -81,7 +90,12 @@ test "each drawn trace shows its own craft's pass time and tumble" (seed: Int) {
       :craft(craft) => {
         pass = tonight.schedule.passes[craft]
         expect reading.slide >= 18
-        expect (reading.halfway - F64(pass.closest.actual * 2)).abs() <= 3.0
+        for (tick, x) in dots_drawn(after_it_sets(tonight, index), index) {
+          // The craft is at this dot at some time in this tick.
+          expect true_x(pass, trace.signal.lane, F64(tick) + 0.5) < F64(x + 1)
+          expect true_x(pass, trace.signal.lane, F64(tick) - 0.5) >= F64(x)
+        }
+
         expect reading.rhythm == pass.craft.tumble.map(tumble => tumble.actual / 5)
       }
     }
