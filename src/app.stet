@@ -1,6 +1,8 @@
 // What the player can do: select a trace, pick a name for it, and commit that.
 import ./night { Name }
+import ./schedule { Prediction }
 import ./season { Season }
+import ./sketch { Sketch }
 
 // Each night starts paused, so that there's time to read the catalog.
 pub type App {
@@ -90,6 +92,16 @@ pub fn App.pick(edit self, name: Name) {
 
 pub fn App.move_pick(edit self, direction: Direction) {
   @picked = neighbor(@names(), @picked, direction)
+}
+
+// What the catalog says of the picked name, if that's a craft.
+pub fn App.picked_prediction(self) -> Prediction? {
+  if @picked is some(:craft(craft)) { @season.prediction(craft) } else { none }
+}
+
+pub fn App.likeness(self) -> Sketch? {
+  if @picked is none { return none }
+  sketch.beside(@season.tonight.traces[try @selected].signal, @picked_prediction())
 }
 
 pub fn App.commit(edit self) {

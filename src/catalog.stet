@@ -5,6 +5,7 @@ import ./app { App }
 import ./estimate { Range }
 import ./night { Name, Night }
 import ./schedule { Prediction }
+import ./signal
 
 pub fn key_of(name: Name) -> Char {
   match name {
@@ -52,4 +53,35 @@ pub fn show(state: App) {
     style = Style { reverse: state.picked == name, dim: is_accounted_for(name, tonight) }
     ui.label("{key_of(name)} {title_of(name, tonight).pad_end(7)} {details}", style: style)
   }
+}
+
+table bend_in_words(height: Int) -> Str {
+  ..=619     => "Low: runs straight, bends sharply"
+  620..=1149 => "Middling: bends in a smooth S"
+  else       => "High: leans in a long, slow slide"
+}
+
+fn tumble_in_words(tumble: Range?) -> Text {
+  if tumble is some(range) { "Fades about every {tenths(range.middle())} s" } else { "Never fades" }
+}
+
+// The seconds between which the craft's trace should appear.
+fn rise_window(line: Prediction) -> Range {
+  Range {
+    low: max(line.closest.low - signal.seconds_in_view(line.height.high), 0),
+    high: line.closest.high - signal.seconds_in_view(line.height.low),
+  }
+}
+
+// Says what to look for, in the color of the sketch.
+pub fn describe_pick(state: App) {
+  title = title_of(state.picked else return, state.season.tonight)
+  style = Style { color: :magenta }
+  line = state.picked_prediction() else return ui.text(
+    "{title} stays straight and never fades. It may come at any time.",
+    style: style,
+  )
+  ui.label("{title} should appear at {span(rise_window(line))} s", style: style)
+  ui.label(bend_in_words(line.height.middle()), style: style)
+  ui.label(tumble_in_words(line.tumble), style: style)
 }

@@ -28,7 +28,7 @@ pub fn briefing(game: Season) {
   ui.label("    low     high    tumbling   ground")
   ui.label("")
   ui.text(
-    "Select a trace, pick a name to compare it with, and press Enter. You get one try, and sooner earns more. A right name tightens that craft's predictions."
+    "Select a trace, pick a name to see it sketched alongside, and press Enter. You get one try, and sooner earns more. A right name tightens that craft's predictions."
   )
   ui.label("")
   ui.text("One craft in the catalog keeps silent.")

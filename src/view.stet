@@ -73,8 +73,9 @@ fn layout(state: App) {
     ui.column(width: :fixed(sidebar_columns), () => {
       catalog.show(state)
       ui.label("")
+      if state.phase() is :listening { selection(state) }
+      catalog.describe_pick(state)
       if state.phase() is :listening {
-        selection(state)
         ui.spacer()
         latest_verdicts(state.season.tonight)
       }
@@ -99,8 +100,9 @@ fn title_bar(state: App) {
 fn main_pane(state: App) {
   season = state.season
   match state.phase() {
-    :listening =>
-      ui.canvas((edit frame) => waterfall.draw(edit frame, season.tonight, state.selected))
+    :listening => ui.canvas(
+      (edit frame) => waterfall.draw(edit frame, season.tonight, state.selected, state.likeness())
+    )
     :paused => page(() => reports.briefing(season))
     :night_over => page(() => reports.night_over(season))
     :season_over => page(() => {

@@ -128,3 +128,16 @@ test "whatever is pressed, a name once given stays, and the score never falls" (
     }
   }
 }
+
+test "picking a name describes it, sketches it and marks its pass time" {
+  var game = Game.new(3)
+  game.press(" ..........")
+  plain = copy game.screen.lines()[8]
+  expect not game.screen.contains("▐")
+  game.press("0")
+  expect game.screen.contains("stays straight") and not game.screen.contains("▐")
+  expect game.screen.lines()[8].char_list()[..44] != plain.char_list()[..44]
+  game.press("2")
+  expect game.screen.contains("Thimble should appear at 6-32 s") and game.screen.contains("▐")
+  expect game.screen.contains("bends sharply") and game.screen.contains("about every 8.0 s")
+}

@@ -2,8 +2,10 @@
 // It's drawn in Braille, which has two dots across and four down in each cell.
 import random
 import extra/tui { Frame, Style }
+import ./estimate { Range }
 import ./night { Night, Trace }
 import ./signal { Signal, band_khz, ticks_per_second }
+import ./sketch { Sketch }
 
 const dots_across = 2
 const dots_down = 4
@@ -19,8 +21,10 @@ const scale_style = Style { ..backdrop, color: :numbered(244) }
 // `is_dim` keeps the layers apart on a terminal without color.
 table Layer | shades: [u8; 3] | is_dim: Bool {
   noise     | [236, 238, 240] | true
+  missed    | [242, 245, 248] | true
   wrong     | [52, 88, 124]   | true
   right     | [22, 28, 34]    | true
+  sketched  | [133, 170, 213] | true
   open      | [31, 38, 87]    | false
   selected  | [178, 220, 229] | false
 }
@@ -34,6 +38,9 @@ fn Plot.new(columns: Size, rows: Size, now: Int) -> Plot {
 }
 
 fn Plot.oldest(self) -> Int { @now - @rows * dots_down + 1 }
+
+// The frame's row for a tick. Row 0 has the letters.
+fn Plot.row_of(self, tick: Int) -> Int { 1 + (@now - tick) / dots_down }
 
 fn Plot.dot_at(self, khz: F64) -> Int {
   width = @columns * dots_across
@@ -80,11 +87,11 @@ fn Cell.glyph(self) -> Char {
 }
 
 // Nothing about an open trace's layer depends on what it really is.
-fn layer_of(trace: Trace, is_selected: Bool) -> Layer {
+fn layer_of(trace: Trace, now: Int, is_selected: Bool) -> Layer {
   if is_selected {
     :selected
   } else if trace.call is none {
-    :open
+    if trace.is_settled(now) { :missed } else { :open }
   } else if trace.is_named_right() {
     :right
   } else {
@@ -102,7 +109,7 @@ fn draw_letters(edit frame: Frame, plot: Plot, tonight: Night, selected: Size?) 
     wanted = plot.dot_at(trace.signal.khz_at(F64(tonight.now))) / dots_across
     nearest = free.find_min_by(column => (column - wanted).abs()) else return
     is_selected = selected == index
-    shade = layer_of(trace, is_selected).shades[2]
+    shade = layer_of(trace, tonight.now, is_selected).shades[2]
     style = Style { ..backdrop, color: :numbered(shade), bold: true, reverse: is_selected }
     frame.put(gutter_columns + free.remove(nearest), 0, "{letter(index)}", style)
   }
@@ -111,8 +118,12 @@ fn draw_letters(edit frame: Frame, plot: Plot, tonight: Night, selected: Size?) 
 fn draw_scales(edit frame: Frame, plot: Plot) {
   for tick in max(plot.oldest(), 0)..=plot.now {
     if tick % (10 * ticks_per_second) == 0 {
-      row = 1 + (plot.now - tick) / dots_down
-      frame.put(0, row, "{tick / ticks_per_second}".pad_start(gutter_columns - 1), scale_style)
+      frame.put(
+        0,
+        plot.row_of(tick),
+        "{tick / ticks_per_second}".pad_start(gutter_columns - 1),
+        scale_style,
+      )
     }
   }
 
@@ -124,14 +135,26 @@ fn draw_scales(edit frame: Frame, plot: Plot) {
   }
 }
 
-pub fn draw(edit frame: Frame, tonight: Night, selected: Size?) {
+// Marks the rows in which the picked craft is due to be closest.
+fn draw_window(edit frame: Frame, plot: Plot, seconds: Range) {
+  style = Style { ..backdrop, color: :numbered(Layer.sketched.shades[2]) }
+  for tick in plot.oldest()..=plot.now {
+    if seconds.low * ticks_per_second <= tick <= seconds.high * ticks_per_second {
+      frame.put(gutter_columns - 1, plot.row_of(tick), "▐", style)
+    }
+  }
+}
+
+pub fn draw(edit frame: Frame, tonight: Night, selected: Size?, likeness: Sketch? = none) {
   if frame.columns <= gutter_columns or frame.rows <= 2 { return }
 
   var plot = Plot.new(frame.columns - gutter_columns, frame.rows - 2, tonight.now)
   plot.add_noise()
   for index, trace in tonight.traces {
-    plot.add_signal(trace.signal, layer_of(trace, selected == index))
+    plot.add_signal(trace.signal, layer_of(trace, tonight.now, selected == index))
   }
+
+  if likeness is some(shown) { plot.add_signal(shown.signal, :sketched) }
 
   for row in 0..frame.rows { frame.put(0, row, " ".repeat(frame.columns), backdrop) }
   for at, cell in plot.cells {
@@ -146,5 +169,6 @@ pub fn draw(edit frame: Frame, tonight: Night, selected: Size?) {
   }
 
   draw_scales(edit frame, plot)
+  if likeness?.window is some(seconds) { draw_window(edit frame, plot, seconds) }
   draw_letters(edit frame, plot, tonight, selected)
 }
