@@ -32,8 +32,12 @@ pub fn show(edit state: App) {
 }
 
 fn handle_input(edit state: App) {
+  // The beat goes on through a pause, or quick pauses could hold off every tick.
+  if ui.every("clock", 1s / ticks_per_second) { state.tick() }
+
   if state.phase() is :listening {
-    if ui.every("clock", 1s / ticks_per_second) { state.tick() }
+    // q is next to a, so it pauses first, and a slip doesn't end the season.
+    if ui.is_pressed(:char('q')) { state.proceed() }
     if ui.is_pressed(:char('.')) {
       for _ in 0..ticks_to_skip { state.tick() }
     }
@@ -61,7 +65,7 @@ fn handle_input(edit state: App) {
 
 table key_help(phase: app.Phase) -> Str {
   :paused      => "Space listen   0-9 ↑↓ look up a name   q quit"
-  :listening   => "a-k ←→ trace   0-9 ↑↓ name   Enter commit   . skip 2 s   Space pause   q quit"
+  :listening   => "a-k ←→ trace   0-9 ↑↓ name   Enter commit   . skip 2 s   Space pause"
   :night_over  => "Space next night   q quit"
   :season_over => "q quit"
 }

@@ -141,3 +141,24 @@ test "picking a name describes it, sketches it and marks its pass time" {
   expect game.screen.contains("Thimble should appear at 6-32 s") and game.screen.contains("▐")
   expect game.screen.contains("bends sharply") and game.screen.contains("about every 8.0 s")
 }
+
+test "while listening, one q pauses and a second quits" {
+  var game = Game.new(1)
+  game.press(" q")
+  expect game.state.phase() is :paused and not game.session.has_quit()
+  game.press("q")
+  expect game.session.has_quit()
+}
+
+test "quick pauses don't hold the clock still" {
+  var game = Game.new(1)
+  start = game.state.season.tonight.now
+  for _ in 0..10 {
+    game.press(" ")
+    game.session.advance(250ms)
+    game.press("")
+    game.press(" ")
+  }
+
+  expect game.state.season.tonight.now == start + 5
+}
