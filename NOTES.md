@@ -15,3 +15,15 @@
 4. **Earlier is better.** A right name earns more the sooner I give it, and a wrong one earns nothing.
 5. **The catalog never lies.** The truth is inside every range that it shows.
 6. **A right name pays off.** It tightens that craft's predictions, and no other craft's.
+
+## Other rules
+- One candidate keeps silent each night, so that the last trace can't be named by elimination.
+- "Visibly" means that two ranges of pass time are 4 s apart, or that a range of height or tumble
+  starts a quarter above the other's end, or that just one craft tumbles.
+- Heights and tumbles are dealt afresh each season. The sky depends on the seed, and not on the play.
+- A trace can only be named while it's on the air, fades included. Once it's named or has set, the
+  player is told what it was, and that craft is dimmed in the catalog.
+- If the selected trace sets, nothing is selected in its place, so a late Enter names nothing.
+- A night ends when every trace has been named or has set.
+- A pause stops the clock, covers the display and takes no names. So does a window that's too small.
+- Nothing is saved.
