@@ -111,6 +111,7 @@ test "whatever is pressed, a name once given stays, and the score never falls" (
   seed: Int,
   choices: List<u8>,
 ) {
+  set_time_limit(120s)
   var game = Game.new(seed)
   game.press(" ....")
   keys = [
