@@ -23,7 +23,10 @@ pub fn title_of(name: Name, tonight: Night) -> Text {
 
 fn span(range: Range) -> Text { "{range.low}-{range.high}" }
 
-fn tenths(value: Int) -> Text { "{value / 10}.{value % 10}" }
+// The slowest tumbler's range can end at 10.0, which would be too wide for its column.
+fn tenths(value: Int) -> Text {
+  if value == 100 { "10" } else { "{value / 10}.{value % 10}" }
+}
 
 pub fn features(line: Prediction) -> Text {
   tumble = if line.tumble is some(range) {

@@ -1,0 +1,71 @@
+// Reads the real screen back, so that a test can look at just what the player sees.
+import extra/term_ui as ui
+import extra/tui { Frame, Style }
+import ../app { App }
+import ../estimate { Range }
+import ../schedule { Prediction }
+import ../view
+
+pub data Cell { char: Char, style: Style }
+pub data Screen { rows: List<List<Cell>> }
+
+const sidebar_columns = 35
+const first_catalog_row = 2
+
+pub fn cells_of(frame: Frame) -> List<List<Cell>> {
+  frame.runs().map(runs => {
+    var row =
+      runs.flat_map(run => run.text.char_list().map(char => Cell { char, style: run.style }))
+    row.grow_to(frame.columns, Cell { char: ' ', style: Style {} })
+    row
+  })
+}
+
+pub fn text_of(cells: [Cell]) -> Text {
+  var text = ""
+  for cell in cells { text.push_char(cell.char) }
+  text.trim()
+}
+
+pub fn Screen.of(take state: App, size: (Int, Int) = (80, 24)) -> Screen {
+  var shown = state, session = ui.Session.new(size)
+  frame = session.render((edit provider) => with ui.View = edit provider { view.show(edit shown) })
+  Screen { rows: cells_of(frame) }
+}
+
+pub fn Screen.sidebar(self, row: Size) -> [Cell] { @rows[row].last_items(sidebar_columns) }
+
+pub fn Screen.catalog_row(self, position: Size) -> [Cell] { @sidebar(first_catalog_row + position) }
+
+// The number of craft that are listed above the ground.
+pub fn Screen.candidates(self) -> Size {
+  var count: Size = 0
+  while @catalog_row(count)[0].char != '0' { count += 1 }
+  count
+}
+
+// The sidebar's lines between the catalog and the key help, without the blank ones.
+pub fn Screen.below_catalog(self) -> List<Text> {
+  rows = @rows[first_catalog_row + @candidates() + 1..@rows.size - 1]
+  rows.map(row => text_of(row.last_items(sidebar_columns))).filter(line => not line.is_empty())
+}
+
+fn parse_range(text: Str, scale: F64 = 1.0) -> Range {
+  ends = text.split('-').filter_map(end => (try end.to_float() * scale).round().to_int())
+  [low, high] = ends else panic("{text} isn't a range")
+  Range { low, high }
+}
+
+pub fn parse_prediction(line: Str) -> Prediction {
+  words = line.words().list()
+  [closest, height, tumble] = words.last_items(3) else panic("{line} lacks a feature")
+  Prediction {
+    closest: parse_range(closest),
+    height: parse_range(height),
+    tumble: if tumble == "steady" { none } else { parse_range(tumble, scale: 10.0) },
+  }
+}
+
+pub fn Screen.prediction(self, craft: Size) -> Prediction {
+  parse_prediction(text_of(@catalog_row(craft)))
+}
