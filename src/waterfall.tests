@@ -1,6 +1,11 @@
-// These tests read the dots back from the drawn frame, at the width of the smallest screen.
+// These tests read the dots back from what's drawn.
+import ./app { App }
 import ./schedule { Pass }
 import ./season { Season }
+import ./testing/display { Display, Dot, Ink }
+import ./testing/orbit { Orbit }
+import ./testing/play
+import ./testing/screen { Screen, text_of }
 
 // The selected trace's dots, as (tick, x), from the oldest. Its cells are the only bold ones.
 fn dots_drawn(tonight: Night, index: Size) -> List<(Int, Int)> {
@@ -73,12 +78,9 @@ fn looks_different(a: Reading, b: Reading) -> Bool {
 
 fn last_night(seed: Int) -> Night { Season.new(seed).to_come[3] }
 
-// Where a pass is across the 78 dots, from the angle at which the station sees it.
+// Where a pass is across the 78 dots.
 fn true_x(pass: Pass, lane: Int, tick: F64) -> F64 {
-  height = F64(pass.craft.height.actual)
-  speed = (398_600.0 / (6371.0 + height)).sqrt()
-  angle = (speed * 7.0 * (tick - F64(pass.closest.actual * 2)) / height).atan()
-  (F64(lane) - 0.9 * speed * (1.0 + angle.sin())) * 78.0 / 40.0
+  (F64(lane) - Orbit.of(pass).slide_at(tick)) * 78.0 / 40.0
 }
 
 test "each drawn trace shows its own craft's pass time, height and tumble" (seed: Int) {
@@ -138,4 +140,162 @@ test "every open trace has its letter on top, even where two cross" {
 test "it draws on a frame of any size" (columns: u8, rows: u8) {
   var frame = Frame.new((Int(columns), Int(rows)))
   draw(edit frame, after_it_sets(last_night(1), 0), 1)
+}
+
+// The next tests look at the display on the game's own screen, in the middle of play.
+table Window | size: (Int, Int) {
+  smallest   | (80, 24)
+  large      | (131, 41)
+}
+
+fn dot_at(shown: Display, khz: F64) -> Int {
+  shown.x_of(khz).floor().to_int() else panic("a frequency is finite")
+}
+
+// The dots that an orbit should leave while that trace is on the air. With none, they're straight.
+fn model_dots(shown: Display, now: Int, heard: Signal, orbit: Orbit?, ink: Ink) -> List<Dot> {
+  lane = F64(if ink is :sketched { heard.lane - 2 } else { heard.lane })
+  var dots = List<Dot>()
+  for age in 0..shown.ticks_shown() {
+    tick = now - age
+    if not heard.rise <= tick < heard.set or orbit?.is_faded(tick) == true { continue }
+    left = dot_at(shown, lane - (orbit?.slide_at(F64(tick) + 0.5) else 0.0))
+    right = dot_at(shown, lane - (orbit?.slide_at(F64(tick) - 0.5) else 0.0))
+    for x in left..max(right, left + 1) { dots.push(Dot { age, x, ink }) }
+  }
+
+  dots
+}
+
+fn model_ink(state: App, index: Size) -> Ink {
+  trace = state.season.tonight.traces[index]
+  match trace.call {
+    some(call) => if call.name == trace.source { :right } else { :wrong }
+    none if trace.signal.set <= state.season.tonight.now => :missed
+    none => if state.selected == index { :selected } else { :open }
+  }
+}
+
+// The middle of the picked craft's ranges, as the catalog shows them on the same screen.
+fn sketched_orbit(state: App, whole: Screen) -> Orbit? {
+  some(:craft(craft)) = state.picked else return none
+  line = whole.prediction(craft)
+  Orbit {
+    closest: (line.closest.low + line.closest.high) / 2,
+    height: (line.height.low + line.height.high) / 2,
+    tumble: line.tumble.map(range => (range.low + range.high) / 2),
+  }
+}
+
+fn model_picture(state: App, whole: Screen) -> List<Dot> {
+  (shown, tonight) = (Display.of(whole), state.season.tonight)
+  var dots = List<Dot>()
+  for index, trace in tonight.traces {
+    orbit: Orbit? = match trace.source {
+      :craft(craft) => Orbit.of(tonight.schedule.passes[craft])
+      :ground => none
+    }
+
+    dots += model_dots(shown, tonight.now, trace.signal, orbit, model_ink(state, index))
+    if state.selected == index and state.picked is not none {
+      dots += model_dots(shown, tonight.now, trace.signal, sketched_orbit(state, whole), :sketched)
+    }
+  }
+
+  var top_ink = Map<(Int, Int), Ink>()
+  for dot in dots.sorted_by(dot => Int(dot.ink)) { top_ink[(dot.age / 4, dot.x / 2)] = dot.ink }
+  dots.retain(dot => top_ink.get((dot.age / 4, dot.x / 2)) == dot.ink)
+  dots.sort_by(dot => (dot.age, dot.x))
+  dots.dedup()
+  dots
+}
+
+test "every trace and the sketch are drawn, dot for dot and in their colors" (
+  seed: Int,
+  window: Window,
+) {
+  for state in play.listening_moments(seed) {
+    whole = Screen.of(state, window.size)
+    drawn = Display.of(whole).dots().filter(dot => dot.ink is not :noise)
+    expect drawn == model_picture(state, whole)
+  }
+}
+
+test "the scales are in the catalog's seconds and in kHz" (seed: Int, window: Window) {
+  for state in play.listening_moments(seed) {
+    shown = Display.of(Screen.of(state, window.size))
+    var times = List<Int?>.filled(shown.ticks_shown() / 4, none)
+    for second in 0..=state.season.tonight.now / 2 by 10 {
+      age = state.season.tonight.now - second * 2
+      if age < shown.ticks_shown() { times[age / 4] = second }
+    }
+
+    expect shown.ticks_shown() == (window.size.1 - 4) * 4 and shown.time_scale() == times
+    for khz in [0, 10, 20, 30] {
+      column = dot_at(shown, F64(khz)) / 2
+      expect text_of(shown.frequency_scale()[column..]).starts_with("┴{khz}─")
+    }
+  }
+}
+
+test "the bar marks the pass time that the catalog shows for the pick" (seed: Int, window: Window) {
+  for state in play.listening_moments(seed) {
+    whole = Screen.of(state, window.size)
+    shown = Display.of(whole)
+    var bar = List.filled(shown.ticks_shown() / 4, false)
+    if state.selected is not none and state.picked is some(:craft(craft)) {
+      due = whole.prediction(craft).closest
+      for tick in due.low * 2..=due.high * 2 {
+        age = state.season.tonight.now - tick
+        if 0 <= age < shown.ticks_shown() { bar[age / 4] = true }
+      }
+    }
+
+    expect shown.pass_bar() == bar
+  }
+}
+
+test "each letter is as near its trace as it can be, and only the selected one stands out" (
+  seed: Int,
+  window: Window,
+) {
+  for state in play.listening_moments(seed) {
+    (shown, tonight) = (Display.of(Screen.of(state, window.size)), state.season.tonight)
+    letters = shown.letters()
+    for index, trace in tonight.traces {
+      found = letters.find_where(cell => cell.char == "ABCDEFGHIJK".char_list()[index])
+      expect (found is not none) == tonight.is_open(index)
+      column = found else continue
+      above = dot_at(shown, trace.signal.khz_at(F64(tonight.now))) / 2
+      expect letters[min(column, above)..=max(column, above)].all(cell => cell.char != ' ')
+      reverse = state.selected == index
+      expect letters[column].style == Style {
+        ..backdrop,
+        color: :numbered(if reverse { 229 } else { 87 }),
+        bold: true,
+        reverse,
+      }
+    }
+  }
+}
+
+// On a display that's one column wide, a trace's slide doesn't change which cells it's in.
+fn styles_drawn(tonight: Night, selected: Size?) -> List<Style> {
+  var frame = Frame.new((5, 30))
+  draw(edit frame, tonight, selected)
+  screen.cells_of(frame).map(row => row[4].style)
+}
+
+test "but for its slide, a steady craft looks just like interference until it's settled" {
+  passes = last_night(1).schedule
+  craft = passes.passes.find_where(pass => pass.craft.tumble is none) else panic("three are steady")
+  var passing = Night.new(passes), ground = Night.new(passes)
+  passing.add_craft(craft, 30)
+  ground.add_interference(passing.traces[0].signal.rise, passing.traces[0].signal.set, 30)
+  selected: Size? = each(none, 0)
+  while not passing.is_over() {
+    expect styles_drawn(passing, selected) == styles_drawn(ground, selected)
+    passing.tick()
+    ground.tick()
+  }
 }
