@@ -33,6 +33,14 @@ pub fn Screen.of(take state: App, size: (Int, Int) = (80, 24)) -> Screen {
   Screen { rows: cells_of(frame) }
 }
 
+pub fn Screen.title_bar(self) -> Text { text_of(@rows[0]).words().list().join(" ") }
+
+// The clock, from a title bar that ends like "47 s Score 149".
+pub fn Screen.second(self) -> Int {
+  title = @title_bar()
+  title.words().list().last_items(4)[0].to_int() else panic("{title} has no clock")
+}
+
 pub fn Screen.sidebar(self, row: Size) -> [Cell] { @rows[row].last_items(sidebar_columns) }
 
 pub fn Screen.catalog_row(self, position: Size) -> [Cell] { @sidebar(first_catalog_row + position) }
