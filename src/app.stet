@@ -1,5 +1,5 @@
 // What the player can do: select a trace, pick a name for it, and commit that.
-import ./night { Name }
+import ./night { Call, Name }
 import ./schedule { Prediction }
 import ./season { Season }
 import ./sketch { Sketch }
@@ -11,6 +11,7 @@ pub type App {
   pub readonly selected: Size? = none,
   pub readonly picked: Name? = none,
 }
+  claim every method { @season.follows(old @season) }
 
 pub type Phase = paused | listening | night_over | season_over
 pub type Direction = back | forward
@@ -45,6 +46,20 @@ fn App.open_traces(self) -> List<Size> {
 }
 
 pub fn App.tick(edit self) {
+  // The clock moves just while the player is listening, and it names nothing.
+  spec before = old @season.tonight
+  claim @season.tonight.now == before.now + if old @is_paused or before.is_over() { 0 } else { 1 }
+  claim @season.tonight.traces == before.traces
+
+  // If the selected trace sets, Enter has nothing to commit.
+  claim if old @selected is some(index) and before.is_open(index) {
+    if @season.tonight.is_open(index) {
+      @selected == index
+    } else {
+      @selected is none and @picked is none
+    }
+  }
+
   if @phase() is not :listening { return }
 
   @season.tick()
@@ -107,6 +122,17 @@ pub fn App.likeness(self) -> Sketch? {
 pub fn App.commit(edit self) {
   // The clock is stopped in a pause, so no name can be given then.
   claim if old @is_paused { @season == old @season }
+
+  // Otherwise the selected trace, if it's open, gets the picked name. No other trace gets one.
+  spec before = old @season.tonight
+  claim @season.tonight.now == before.now and @season.tonight.traces.size == before.traces.size
+  claim every i, trace in before.traces {
+    @season.tonight.traces[i].call == match old @picked {
+      some(name) if old @selected == i and trace.is_open(before.now) and not old @is_paused =>
+        some(Call { name, at: before.now })
+      else => trace.call
+    }
+  }
 
   if @is_paused { return }
   (some(trace), some(name)) = (@selected, @picked) else return

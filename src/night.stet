@@ -140,9 +140,30 @@ pub fn Night.traces_where(self, is_wanted: fn(Trace) -> Bool) -> List<Size> {
   found
 }
 
-pub fn Night.is_over(self) -> Bool { @traces.all(trace => trace.is_settled(@now)) }
+pub fn Night.is_over(self) -> Bool {
+  claim result == every trace in @traces { trace.call is not none or trace.signal.set <= @now }
+
+  @traces.all(trace => trace.is_settled(@now))
+}
 
 pub fn Night.score(self) -> Int { @traces.sum(trace => trace.points()) }
+
+// All that play may do to a night: time goes forward, and traces that had no name get one, which is
+// dated within that time.
+pub spec fn Night.follows(self, before: Night) -> Bool {
+  @schedule == before.schedule
+    and @now >= before.now
+    and @traces.size == before.traces.size
+    and every i in 0..@traces.size {
+      @traces[i].source == before.traces[i].source
+        and @traces[i].signal == before.traces[i].signal
+        and if before.traces[i].call is none {
+          if @traces[i].call is some(call) { before.now <= call.at <= @now }
+        } else {
+          @traces[i].call == before.traces[i].call
+        }
+    }
+}
 
 // Of two right names for one trace, the earlier earns more.
 pub proof fn earlier_earns_more(trace: Trace, early: Int, late: Int) {

@@ -13,6 +13,20 @@ pub type Season {
   pub readonly to_come: List<Night>,
   pub readonly fixes: List<Size>,
 }
+  claim every method { @follows(old self) }
+
+spec fn Season.night_count(self) -> Int { @past.size + 1 + @to_come.size }
+
+// A night keeps its position as it goes from `to_come` to `past`.
+spec fn Season.night_at(self, index: Int) -> Night {
+  @past.get(index) else @to_come.get(index - @past.size - 1) else @tonight
+}
+
+// No name is changed, lost or backdated on any night, and the sky stays as it was dealt.
+pub spec fn Season.follows(self, before: Season) -> Bool {
+  @night_count() == before.night_count()
+    and every index in 0..@night_count() { @night_at(index).follows(before.night_at(index)) }
+}
 
 pub fn Season.new(seed: Int) -> Season {
   var rng = random.new(seed)
@@ -28,7 +42,13 @@ pub fn Season.prediction(self, craft: Size) -> Prediction {
   @tonight.schedule.passes[craft].prediction(@fixes[craft])
 }
 
-pub fn Season.tick(edit self) { @tonight.tick() }
+pub fn Season.tick(edit self) {
+  // Only the clock moves.
+  claim self == Season { ..old self, tonight: @tonight }
+  claim @tonight.traces == old @tonight.traces and @tonight.now == old @tonight.now + 1
+
+  @tonight.tick()
+}
 
 // Names one of tonight's traces, if it's open.
 pub fn Season.commit(edit self, trace: Size, name: Name) {

@@ -17,6 +17,9 @@ const ticks_to_skip = 4
 
 // This runs again after every key or timer, so the state only changes inside a handler.
 pub fn show(edit state: App) {
+  // No key, timer or resize changes a name that has been given, or backdates a new one.
+  claim state.season.follows(old state.season)
+
   ui.with_size((columns, rows) => {
     if columns < min_columns or rows < min_rows {
       ui.text(
@@ -32,6 +35,8 @@ pub fn show(edit state: App) {
 }
 
 fn handle_input(edit state: App) {
+  claim state.season.follows(old state.season)
+
   // The beat goes on through a pause, or quick pauses could hold off every tick.
   if ui.every("clock", 1s / ticks_per_second) { state.tick() }
 
