@@ -12,6 +12,10 @@ pub type App {
   pub readonly picked: Name? = none,
 }
   claim every method { @season.follows(old @season) }
+  // Points and fixes come only from committing a name.
+  claim every method except [commit] {
+    @season.earned() == (old @season).earned() and @season.fixes == old @season.fixes
+  }
 
 pub type Phase = paused | listening | night_over | season_over
 pub type Direction = back | forward
@@ -132,6 +136,14 @@ pub fn App.commit(edit self) {
         some(Call { name, at: before.now })
       else => trace.call
     }
+  }
+
+  // The score rises by that trace's worth at this moment if the name is right, and else stays put.
+  claim @season.earned() - (old @season).earned() == match old @selected {
+    some(i)
+      if before.is_open(i) and old @picked == before.traces[i].source and not old @is_paused =>
+        150 - (before.now - before.traces[i].signal.rise)
+    else => 0
   }
 
   if @is_paused { return }

@@ -22,11 +22,15 @@ pub fn Trace.is_open(self, now: Int) -> Bool { @call is none and @signal.is_on_a
 // Whether it has been named, or has set without a name.
 pub fn Trace.is_settled(self, now: Int) -> Bool { @call is not none or @signal.set <= now }
 
-pub fn Trace.points(self) -> Int {
-  claim result == match @call {
+pub spec fn Trace.earned(self) -> Int {
+  match @call {
     some(call) if call.name == @source => 150 - (call.at - @signal.rise)
     else => 0
   }
+}
+
+pub fn Trace.points(self) -> Int {
+  claim result == @earned()
 
   if @call is some(call) and @is_named_right() { @worth_at(call.at) } else { 0 }
 }
@@ -146,7 +150,17 @@ pub fn Night.is_over(self) -> Bool {
   @traces.all(trace => trace.is_settled(@now))
 }
 
-pub fn Night.score(self) -> Int { @traces.sum(trace => trace.points()) }
+pub spec fn Night.is_unplayed(self) -> Bool {
+  every trace in @traces { trace.call is none }
+}
+
+pub spec fn Night.earned(self) -> Int { @traces.sum(trace => trace.earned()) }
+
+pub fn Night.score(self) -> Int {
+  claim result == @earned()
+
+  @traces.sum(trace => trace.points())
+}
 
 // All that play may do to a night: time goes forward, and traces that had no name get one, which is
 // dated within that time.

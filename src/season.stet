@@ -13,6 +13,7 @@ pub type Season {
   pub readonly to_come: List<Night>,
   pub readonly fixes: List<Size>,
 }
+  claim every later in @to_come { later.is_unplayed() }
   claim every method { @follows(old self) }
 
 spec fn Season.night_count(self) -> Int { @past.size + 1 + @to_come.size }
@@ -29,6 +30,8 @@ pub spec fn Season.follows(self, before: Season) -> Bool {
 }
 
 pub fn Season.new(seed: Int) -> Season {
+  claim result.earned() == 0
+
   var rng = random.new(seed)
   craft = fleet.deal(edit rng)
   var to_come = List<Night>()
@@ -84,4 +87,10 @@ pub fn Season.begin_next_night(edit self) {
 
 pub fn Season.night_number(self) -> Int { @past.size + 1 }
 
-pub fn Season.score(self) -> Int { @past.sum(night => night.score()) + @tonight.score() }
+pub spec fn Season.earned(self) -> Int { @past.sum(night => night.earned()) + @tonight.earned() }
+
+pub fn Season.score(self) -> Int {
+  claim result == @earned()
+
+  @past.sum(night => night.score()) + @tonight.score()
+}

@@ -40,6 +40,8 @@ fn make_schedule(craft: [Craft], spacing: Int, edit rng: Rng) -> Schedule {
 }
 
 pub fn make_night(craft: [Craft], crowding: Crowding, edit rng: Rng) -> Night {
+  claim result.is_unplayed()
+
   var made = Night.new(make_schedule(craft[..crowding.candidates], crowding.spacing, edit rng))
   var free_lanes = rng.sample(lanes, lanes.size)
 
