@@ -36,16 +36,15 @@ pub fn Estimate.range(self, fixes: Size) -> Range {
   Range { low: @actual - below * @step, high: @actual + (width - below) * @step }
 }
 
-pub spec fn is_inside(inner: Range, outer: Range) -> Bool {
-  outer.low <= inner.low and inner.high <= outer.high
+pub spec fn Range.is_tighter_than(self, outer: Range) -> Bool {
+  outer.low <= @low and @high <= outer.high and self != outer
 }
 
 // Each fix gives a narrower range, inside the one before it.
 pub proof fn each_fix_tightens(estimate: Estimate, fixes: Size) {
   require fixes < max_fixes
 
-  claim is_inside(estimate.range(fixes + 1), estimate.range(fixes))
-  claim estimate.range(fixes + 1) != estimate.range(fixes)
+  claim estimate.range(fixes + 1).is_tighter_than(estimate.range(fixes))
 }
 
 expect Estimate { actual: 60, lean: 25 }.range(0) == Range { low: 54, high: 78 }

@@ -60,6 +60,8 @@ pub type Night {
 }
   // A trace moves and spins as the craft that's its right name does, and interference doesn't move.
   claim every trace in @traces { is_honest(trace, @schedule.passes) }
+  // No craft is heard twice.
+  claim every craft: Size { @traces.count(trace => trace.source == :craft(craft)) <= 1 }
   // A name is given while its trace is on the air, and a right one always earns something.
   claim every trace in @traces {
     trace.signal.set - trace.signal.rise <= best_points
@@ -76,6 +78,8 @@ fn insert_by_rise(edit traces: List<Trace>, trace: Trace) {
 
 // Makes that candidate transmit as it passes.
 pub fn Night.add_craft(edit self, index: Size, lane: Int) {
+  proved require not @traces.any(trace => trace.source == :craft(index))
+
   pass = @schedule.passes[index]
   motion = Motion {
     closest: pass.closest.actual,
@@ -152,6 +156,12 @@ pub fn Night.is_over(self) -> Bool {
 
 pub spec fn Night.is_unplayed(self) -> Bool {
   every trace in @traces { trace.call is none }
+}
+
+pub spec fn Night.has_fix_for(self, craft: Size) -> Bool {
+  any trace in @traces {
+    trace.source == :craft(craft) and trace.call?.name == trace.source
+  }
 }
 
 pub spec fn Night.earned(self) -> Int { @traces.sum(trace => trace.earned()) }

@@ -24,6 +24,15 @@ pub fn Pass.prediction(self, fixes: Size) -> Prediction {
   }
 }
 
+pub spec fn Prediction.is_tighter_than(self, before: Prediction) -> Bool {
+  @closest.is_tighter_than(before.closest)
+    and @height.is_tighter_than(before.height)
+    and match before.tumble {
+      some(was) => @tumble is some(range) and range.is_tighter_than(was)
+      none => @tumble is none
+    }
+}
+
 // Pass times show as a distance down the screen, so they're compared by their difference.
 fn is_seconds_before(a: Range, b: Range) -> Bool { a.high + 4 <= b.low }
 
@@ -59,6 +68,10 @@ pub fn Schedule.new() -> Schedule { Schedule {} }
 
 // Adds the pass at the first second, from the one wanted, at which it looks like no other.
 pub fn Schedule.add(edit self, take wanted: Pass) {
+  claim @passes.last() is some(added)
+    and @passes == old @passes + [added]
+    and added.craft == wanted.craft
+
   var pass = wanted
   while not @passes.all(other => can_tell_apart(other, pass)) { pass.closest.actual += 1 }
   @passes.push(pass)

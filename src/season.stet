@@ -1,5 +1,6 @@
 // A whole game: its nights, and the fixes that carry over from one to the next.
 import random
+import ./estimate { max_fixes }
 import ./fleet
 import ./night { Name, Night }
 import ./schedule { Prediction }
@@ -14,6 +15,13 @@ pub type Season {
   pub readonly fixes: List<Size>,
 }
   claim every later in @to_come { later.is_unplayed() }
+  // A craft has one fix for each night on which it was named right.
+  claim every craft, count in @fixes {
+    count
+      == @past.count(night => night.has_fix_for(craft))
+        + if @tonight.has_fix_for(craft) { 1 } else { 0 }
+  }
+  claim @past.size + 1 + @to_come.size <= max_fixes
   claim every method { @follows(old self) }
 
 spec fn Season.night_count(self) -> Int { @past.size + 1 + @to_come.size }
@@ -70,6 +78,16 @@ pub fn Season.commit(edit self, trace: Size, name: Name) {
   }
 
   claim @past == old @past
+
+  // The harm to rule out: a right name leaves one of its craft's ranges as it was, or any name
+  // changes another craft's.
+  claim every craft in 0..min(@fixes.size, @tonight.schedule.passes.size) {
+    if @tonight.has_fix_for(craft) and not (old @tonight).has_fix_for(craft) {
+      @prediction(craft).is_tighter_than((old self).prediction(craft))
+    } else {
+      @prediction(craft) == (old self).prediction(craft)
+    }
+  }
 
   if @tonight.commit(trace, name) and @tonight.traces[trace].is_named_right() {
     if name is :craft(craft) { @fixes[craft] += 1 }

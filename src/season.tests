@@ -47,6 +47,15 @@ test "a night with no names ends when its last trace sets" {
   expect season.tonight.traces.map(trace => trace.signal.set).max() == season.tonight.now
 }
 
+test "a craft is the same on every night, so its fixes stay true" (seed: Int) {
+  season = Season.new(seed)
+  all = season.to_come[3].schedule.passes.map(pass => pass.craft)
+  expect Set.of(all.map(craft => craft.name)).size == 9
+  for played in [season.tonight] + season.to_come {
+    for index, pass in played.schedule.passes { expect pass.craft == all[index] }
+  }
+}
+
 test "a seed always gives the same season" (seed: Int) {
   expect Season.new(seed) == Season.new(seed)
 }

@@ -28,6 +28,9 @@ const lanes: List<Int> = [18, 20, 22, 24, 26, 28, 30, 32, 34, 36, 38]
 const lead_in = 3
 
 fn make_schedule(craft: [Craft], spacing: Int, edit rng: Rng) -> Schedule {
+  claim result.passes.size == craft.size
+  claim every index, pass in result.passes { pass.craft == craft[index] }
+
   var slots = List.filled_by(craft.size, slot => first_pass_second + slot * spacing)
   rng.shuffle(edit slots)
   var planned = Schedule.new()
@@ -42,12 +45,18 @@ fn make_schedule(craft: [Craft], spacing: Int, edit rng: Rng) -> Schedule {
 pub fn make_night(craft: [Craft], crowding: Crowding, edit rng: Rng) -> Night {
   claim result.is_unplayed()
 
+  // Fixes are kept by position, so a craft has the same one every night.
+  claim result.schedule.passes.size == crowding.candidates
+  claim every index, pass in result.schedule.passes { pass.craft == craft[index] }
+
   var made = Night.new(make_schedule(craft[..crowding.candidates], crowding.spacing, edit rng))
   var free_lanes = rng.sample(lanes, lanes.size)
 
   // One candidate keeps silent, so that the last trace can't be named by elimination.
   silent = rng.below(crowding.candidates)
   for index in 0..crowding.candidates {
+    invariant every trace in made.traces { trace.source is :craft(heard) and heard < index }
+
     if index != silent { made.add_craft(index, free_lanes.remove(0)) }
   }
 
