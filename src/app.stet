@@ -2,6 +2,7 @@
 import ./night { Call, Name }
 import ./schedule { Prediction }
 import ./season { Season }
+import ./signal { Signal }
 import ./sketch { Sketch }
 
 // Each night starts paused, so that there's time to read the catalog.
@@ -119,6 +120,14 @@ pub fn App.picked_prediction(self) -> Prediction? {
 }
 
 pub fn App.likeness(self) -> Sketch? {
+  // It's sketched from the catalog's line as it is now, and not from the trace's real motion.
+  claim if @selected is some(index) and @picked is some(:craft(craft)) {
+    result == sketch.beside(
+      Signal { ..@season.tonight.traces[index].signal, motion: none },
+      @season.prediction(craft),
+    )
+  }
+
   if @picked is none { return none }
   sketch.beside(@season.tonight.traces[try @selected].signal, @picked_prediction())
 }

@@ -40,6 +40,11 @@ pub fn features(line: Prediction) -> Text {
 
 // A craft is dimmed once its trace has been named or has set, since the player is told it then.
 fn is_accounted_for(name: Name, tonight: Night) -> Bool {
+  // The harm to rule out: the dimming gives away a trace that can still be named.
+  claim every trace in tonight.traces {
+    if trace.source == name and trace.call is none and tonight.now < trace.signal.set { not result }
+  }
+
   name is not :ground
     and tonight.traces.any(trace => trace.source == name and trace.is_settled(tonight.now))
 }

@@ -49,6 +49,8 @@ fn tumbles_differ(a: Range?, b: Range?) -> Bool {
 
 // Whether some feature's two ranges have a gap between them that's wide enough to see.
 fn differ_visibly(a: Prediction, b: Prediction) -> Bool {
+  claim result == are_far_apart(a, b)
+
   is_seconds_before(a.closest, b.closest)
     or is_seconds_before(b.closest, a.closest)
     or is_well_below(a.height, b.height)
@@ -77,16 +79,36 @@ pub fn Schedule.add(edit self, take wanted: Pass) {
   @passes.push(pass)
 }
 
+proof fn fixes_stay_inside(pass: Pass, fixes: Size) {
+  claim fixes == 0 or pass.prediction(fixes).is_tighter_than(pass.prediction(0))
+}
+
 // The difference holds however many fixes each craft has.
 pub proof fn fixes_keep_them_apart(a: Pass, b: Pass, a_fixes: Size, b_fixes: Size) {
   require can_tell_apart(a, b)
 
   claim differ_visibly(a.prediction(a_fixes), b.prediction(b_fixes))
+
+  fixes_stay_inside(a, a_fixes)
+  fixes_stay_inside(b, b_fixes)
+}
+
+// "Visibly", as NOTES.md has it. This is kept apart from the code's test, so that a slip in that
+// can't change it.
+spec fn stands_out_from(a: Prediction, b: Prediction) -> Bool {
+  a.closest.low - b.closest.high >= 4
+    or a.height.low * 100 >= b.height.high * 125
+    or a.tumble is some(range)
+      and if b.tumble is some(other) { range.low * 100 >= other.high * 125 }
+}
+
+pub spec fn are_far_apart(a: Prediction, b: Prediction) -> Bool {
+  stands_out_from(a, b) or stands_out_from(b, a)
 }
 
 spec fn holds(range: Range, value: Int) -> Bool { range.low <= value <= range.high }
 
-spec fn fits(pass: Pass, line: Prediction) -> Bool {
+pub spec fn fits(pass: Pass, line: Prediction) -> Bool {
   holds(line.closest, pass.closest.actual)
     and holds(line.height, pass.craft.height.actual)
     and match pass.craft.tumble {

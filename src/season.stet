@@ -50,6 +50,8 @@ pub fn Season.new(seed: Int) -> Season {
 
 // What the catalog says of one of tonight's candidates.
 pub fn Season.prediction(self, craft: Size) -> Prediction {
+  claim schedule.fits(@tonight.schedule.passes[craft], result)
+
   @tonight.schedule.passes[craft].prediction(@fixes[craft])
 }
 
@@ -111,4 +113,14 @@ pub fn Season.score(self) -> Int {
   claim result == @earned()
 
   @past.sum(night => night.score()) + @tonight.score()
+}
+
+// Any two lines of tonight's catalog differ visibly, at every point in a season.
+pub proof fn candidates_differ(season: Season, a: Size, b: Size) {
+  require a < b < min(season.tonight.schedule.passes.size, season.fixes.size)
+
+  claim schedule.are_far_apart(season.prediction(a), season.prediction(b))
+
+  passes = season.tonight.schedule.passes
+  schedule.fixes_keep_them_apart(passes[a], passes[b], season.fixes[a], season.fixes[b])
 }

@@ -86,8 +86,12 @@ fn Cell.glyph(self) -> Char {
   Char.of(blank_braille + @dots) else panic("every Braille pattern is a character")
 }
 
-// Nothing about an open trace's layer depends on what it really is.
 fn layer_of(trace: Trace, now: Int, is_selected: Bool) -> Layer {
+  // Nothing about an open trace's layer depends on what it really is.
+  claim if trace.call is none and now < trace.signal.set {
+    result == if is_selected { Layer.selected } else { Layer.open }
+  }
+
   if is_selected {
     :selected
   } else if trace.call is none {
