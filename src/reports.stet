@@ -78,5 +78,5 @@ pub fn season_over(game: Season) {
   ui.label("The season: {tally(traces)}, {game.score()} points", style: heading)
   ui.label("Your rank: {rank(percent)}", style: Style { bold: true, color: :yellow })
   ui.label("")
-  ui.label("To hear it again, use --seed {game.seed}")
+  ui.text("To hear it again, use --seed {game.seed}")
 }

@@ -1,6 +1,8 @@
 // A Session runs the view with no terminal.
 import ./estimate
 import ./schedule
+import ./testing/play
+import ./testing/screen { Screen, text_of }
 
 type Game { state: App, session: ui.Session, screen: Text = "" }
 
@@ -162,4 +164,125 @@ test "quick pauses don't hold the clock still" {
   }
 
   expect game.state.season.tonight.now == start + 5
+}
+
+fn points_of(trace: night.Trace) -> Int {
+  call = trace.call else return 0
+  if call.name == trace.source { 150 + trace.signal.rise - call.at } else { 0 }
+}
+
+fn title_of(name: night.Name, tonight: Night) -> Text {
+  if name is :craft(craft) { tonight.schedule.passes[craft].craft.name } else { "Ground" }
+}
+
+fn verdict_of(index: Size, tonight: Night) -> Text {
+  trace = tonight.traces[index]
+  outcome = match trace.call {
+    none => "set without a name"
+    some(call) if call.name == trace.source => "right, +{points_of(trace)}"
+    some(call) => "wrong: you said {title_of(call.name, tonight)}"
+  }
+
+  "{waterfall.letter(index)} {title_of(trace.source, tonight).pad_end(8)} {outcome}"
+}
+
+test "the title bar shows the night, the clock and all the points so far" (seed: Int) {
+  for state in play.moments(seed) {
+    nights = state.season.past + [state.season.tonight]
+    score = nights.sum(played => played.traces.sum(points_of))
+    second = state.season.tonight.now / 2
+    expect Screen.of(state).title_bar()
+      == "Name That Passing Satellite Night {nights.size} of 5 {second} s Score {score}"
+  }
+}
+
+test "the sidebar tells what the latest settled traces were, and only the age of an open one" (
+  seed: Int,
+) {
+  for state in play.listening_moments(seed) {
+    tonight = state.season.tonight
+    lines = Screen.of(state).below_catalog()
+    expect lines[0] == match state.selected {
+      some(index) => {
+        rise = tonight.traces[index].signal.rise
+        "Trace {waterfall.letter(index)}, since {rise / 2} s, worth {150 + rise - tonight.now}"
+      }
+      none => "No trace is selected"
+    }
+
+    var verdicts = List<Text>()
+    for tick in reverse 0..tonight.now + 1 {
+      for index, trace in tonight.traces {
+        if (trace.call?.at else trace.signal.set) == tick {
+          verdicts.push(verdict_of(index, tonight))
+        }
+      }
+    }
+
+    description_lines = match state.picked {
+      none => 0
+      some(:ground) => 2
+      some(:craft(_)) => 3
+    }
+
+    expect lines[1 + description_lines..] == verdicts.first_items(4)
+  }
+}
+
+test "a night's report lists every trace" (seed: Int) {
+  for state in play.moments(seed).filter(state => state.season.tonight.is_over()) {
+    tonight = state.season.tonight
+    lines = Screen.of(state).rows.map(row => text_of(row[1..43]))
+    right = tonight.traces.count(trace => points_of(trace) > 0)
+    tally = "{right} of {tonight.traces.size} right, {tonight.traces.sum(points_of)} points"
+    expect lines[2] == "Night {state.season.past.size + 1}: {tally}"
+    for index in 0..tonight.traces.size { expect lines[4 + index] == verdict_of(index, tonight) }
+  }
+}
+
+test "nothing is cut off on the smallest screen, however the season goes" (seed: Int) {
+  for state in play.moments(seed) {
+    for row in Screen.of(state).rows { expect not text_of(row).contains("…") }
+  }
+}
+
+test "the longest seed is shown in full" {
+  last = play.moments(Int.min_value()).last() else panic("a season ends")
+  expect Screen.of(last).rows.any(row => text_of(row).contains("-9223372036854775808"))
+}
+
+test "a window that's too small covers the display and takes no names" {
+  var game = Game.new(1)
+  game.press(" .{game.right_key(0)}")
+  before = copy game.state
+  game.session.resize(each((79, 24), (80, 23)))
+  game.press("\r.")
+  expect game.state == before and not game.screen.contains("kHz")
+  game.session.resize((80, 24))
+  game.press("\r")
+  expect game.screen.contains("Score 149")
+}
+
+test "each key selects or picks what's shown beside it" {
+  var game = Game.new(3)
+  game.press(" ................")
+  expect game.screen.lines()[1].words().list()[1..5] == ["A", "D", "C", "B"]
+  for (key, trace) in [("b", 1), ("\x1b[C", 0), ("C", 2), ("\x1b[D", 3), ("e", 3)] {
+    game.press(key)
+    expect game.state.selected == trace
+  }
+
+  for (key, row) in [("3", 2), ("\x1b[A", 1), ("0", 4), ("\x1b[B", 0), ("5", 0)] {
+    game.press(key)
+    expect game.state.picked == game.state.names()[row]
+  }
+}
+
+test "each night starts paused, with nothing selected or picked" {
+  var game = Game.new(1)
+  game.press(" ")
+  while game.state.phase() is :listening { game.press(".....") }
+  game.press("1 ")
+  expect game.screen.contains("Night 2: press Space to listen")
+  expect game.state.selected is none and game.state.picked is none
 }

@@ -3,7 +3,6 @@
 // Keep this to starting, a key or two and quitting. Test whole screens with a ui.Session.
 import exec
 import net
-import settings
 import tasks
 import extra/tui
 
@@ -16,7 +15,7 @@ fn wait_for(terminal: net.Conn, edit screen: tui.Pane, text: Str) {
 }
 
 fn main() {
-  program = settings.program("PROGRAM") else panic("PROGRAM isn't set")
+  program = Env.get("PROGRAM") else panic("PROGRAM isn't set")
   options = exec.Start {
     input: :terminal,
     output: :terminal,
@@ -25,12 +24,14 @@ fn main() {
     input_permit: exec.any_input(),
   }
 
-  :started(child) = exec.start(program, options) else panic("it didn't start")
+  :started(child) = exec.start("{program} --seed 3", options) else panic("it didn't start")
   terminal = Exec.stream(child, :input) else panic("it has no terminal")
   var screen = tui.Pane.new(80, 24, 0)
-  wait_for(terminal, edit screen, "Kestrel")
+  wait_for(terminal, edit screen, "2 Thimble   26-50   270-510 6.8-9.2")
   terminal.add(" ".bytes)
   wait_for(terminal, edit screen, "Trace A")
+  terminal.add("2\r".bytes)
+  wait_for(terminal, edit screen, "2 Thimble   30-46   320-480 7.2-8.8")
   terminal.add("qq".bytes)
 
   // Read to the end, since it can't end while the terminal's buffer is full.
