@@ -73,3 +73,12 @@ test "interference stays straight and unbroken" {
     expect signal.khz_at(F64(tick)) == 22.0 and signal.strength_at(tick) is not none
   }
 }
+
+test "a pass swells until it's closest, and then dies away" {
+  signal = passing(each(fleet.heights))
+  for tick in signal.rise + 1..signal.set {
+    (some(was), some(now)) =
+      (signal.strength_at(tick - 1), signal.strength_at(tick)) else panic("it's steady")
+    expect if tick <= 100 { now > was } else { now < was }
+  }
+}

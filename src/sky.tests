@@ -48,3 +48,26 @@ test "each night is more crowded than the last, on the whole" {
     previous = total
   }
 }
+
+test "any candidate may be the silent one, or the first to pass" {
+  for crowding in nights {
+    var silent = Set<Int>(), first = Set<Int?>()
+    for seed in 0..200 {
+      made = night_of(seed, crowding)
+      first.add(made.schedule.passes.find_min_by(pass => pass.closest.actual))
+      for craft in 0..crowding.candidates {
+        if made.traces.all(trace => trace.source != :craft(craft)) { silent.add(craft) }
+      }
+    }
+
+    expect silent.size == crowding.candidates and first.size == crowding.candidates
+  }
+}
+
+test "interference lasts as long as a pass might" (seed: Int) {
+  for crowding in nights {
+    for trace in night_of(seed, crowding).traces {
+      expect 38 <= (trace.signal.set - trace.signal.rise) / 2 <= 56
+    }
+  }
+}

@@ -240,6 +240,25 @@ test "a night's report lists every trace" (seed: Int) {
   }
 }
 
+test "the season's report adds up all five nights, and ranks that" (seed: Int) {
+  last = play.moments(seed).last() else panic("a season ends")
+  nights = last.season.past + [last.season.tonight]
+  points = nights.flat_map(played => played.traces.map(points_of))
+  percent = points.sum() * 100 / (39 * 150)
+  ranks = [
+    "Static Collector",
+    "Backyard Listener",
+    "Night Watcher",
+    "Doppler Reader",
+    "Keeper of the Catalog",
+  ]
+  lines = Screen.of(last).rows.map(row => text_of(row[1..43]))
+  expect lines.has(
+    "The season: {points.count(each => each > 0)} of 39 right, {points.sum()} points"
+  )
+  expect lines.has("Your rank: {ranks[[20, 40, 60, 75].count(least => percent >= least)]}")
+}
+
 test "nothing is cut off on the smallest screen, however the season goes" (seed: Int) {
   for state in play.moments(seed) {
     for row in Screen.of(state).rows { expect not text_of(row).contains("…") }

@@ -279,6 +279,13 @@ test "each letter is as near its trace as it can be, and only the selected one s
   }
 }
 
+test "the noise is too sparse to hide a trace or pass for one" (seed: Int, window: Window) {
+  for state in play.listening_moments(seed) {
+    noise = Display.of(Screen.of(state, window.size)).dots().filter(dot => dot.ink is :noise)
+    expect noise.chunks_by(dot => dot.age).all(line => line.size <= 2)
+  }
+}
+
 // On a display that's one column wide, a trace's slide doesn't change which cells it's in.
 fn styles_drawn(tonight: Night, selected: Size?) -> List<Style> {
   var frame = Frame.new((5, 30))
