@@ -24,6 +24,7 @@
 - A trace can only be named while it's on the air, fades included. Once it's named or has set, the
   player is told what it was, and that craft is dimmed in the catalog.
 - If the selected trace sets, nothing is selected in its place, so a late Enter names nothing.
+- A trace that appears while nothing is selected is selected. So is the oldest open one after a commit.
 - A night ends when every trace has been named or has set.
 - A pause stops the clock, covers the display and takes no names. So does a window that's too small.
 - Nothing is saved.
