@@ -305,3 +305,34 @@ test "each night starts paused, with nothing selected or picked" {
   expect game.screen.contains("Night 2: press Space to listen")
   expect game.state.selected is none and game.state.picked is none
 }
+
+// In this season's first night, A sets at 74 s, while B and C are open, and D appears at 75 s.
+fn just_after_a_sets() -> Game {
+  var game = Game.new(77)
+  game.press(" ")
+  while not game.screen.contains("set without a name") { game.press(".") }
+  expect game.screen.contains(" 74 s ")
+  game
+}
+
+fn Game.names_given(self) -> Int {
+  @state.season.tonight.traces.count(trace => trace.call is not none)
+}
+
+test "a late name doesn't go to a trace that has appeared since" {
+  var game = just_after_a_sets()
+  game.press(each(".1\r", "1.\r"))
+  expect game.names_given() == 0
+}
+
+test "a name for a trace that has just set doesn't go to the one selected before" {
+  var game = just_after_a_sets()
+  game.press("ba1\r")
+  expect game.names_given() == 0
+}
+
+test "a second name for a trace doesn't go to the next one" {
+  var game = just_after_a_sets()
+  game.press("b1\rb2\r")
+  expect game.names_given() == 1
+}
