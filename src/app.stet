@@ -77,6 +77,12 @@ pub fn App.tick(edit self) {
 }
 
 pub fn App.select(edit self, trace: Size) {
+  // Once the player has asked for a trace that they've seen, no other is left selected.
+  claim if @season.tonight.traces.get(trace) is some(wanted)
+      and wanted.signal.rise <= @season.tonight.now {
+    @selected == if @season.tonight.is_open(trace) { some(trace) } else { none }
+  }
+
   if @season.tonight.is_open(trace) { @selected = trace }
 }
 

@@ -1,3 +1,5 @@
+import random
+
 // A game in which the first two traces are both open.
 fn with_two_open() -> App {
   var app = App.new(1)
@@ -58,4 +60,48 @@ test "the pick and the selection go round" {
   expect app.selected == 1
   app.move_selection(:forward)
   expect app.selected == 0
+}
+
+// The traces that would get a name if the player gave one now.
+fn would_name(app: App) -> List<Size> {
+  var after = copy app
+  after.pick(:ground)
+  after.commit()
+  app.open_traces().filter(index => not after.season.tonight.is_open(index))
+}
+
+test "however late a name comes, it goes to the trace that the player has in mind, or to none" (
+  seed: Int,
+) {
+  var app = App.new(seed), rng = random.new(seed), in_mind: Size? = none
+  while app.phase() is not :season_over {
+    if app.phase() is :night_over { in_mind = none }
+    while app.phase() is not :listening { app.proceed() }
+    open = app.open_traces()
+    expect would_name(app) == open.filter(index => in_mind == index)
+
+    match rng.below(100) {
+      0 | 1 => {
+        letter = rng.below(app.season.tonight.traces.size)
+        app.select(letter)
+        if app.season.tonight.traces[letter].signal.rise <= app.season.tonight.now {
+          in_mind = letter
+        }
+      }
+      2 => {
+        app.move_selection(:forward)
+        if not open.is_empty() { in_mind = would_name(app)[0] }
+      }
+      3 | 4 => {
+        app.pick(:ground)
+        app.commit()
+        if app.open_traces() != open { in_mind = app.open_traces().first() }
+      }
+      5 => app.proceed()
+      else => {
+        app.tick()
+        if in_mind is none { in_mind = app.open_traces().first() }
+      }
+    }
+  }
 }
