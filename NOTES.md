@@ -23,8 +23,11 @@
 - Heights and tumbles are dealt afresh each season. The sky depends on the seed, and not on the play.
 - A trace can only be named while it's on the air, fades included. Once it's named or has set, the
   player is told what it was, and that craft is dimmed in the catalog.
-- If the selected trace sets, nothing is selected in its place, so a late Enter names nothing.
-- A trace that appears while nothing is selected is selected. So is the oldest open one after a commit.
+- If the selected trace sets, or I type the letter of one that has set or been named, nothing is
+  selected until I choose another, so a late name goes nowhere.
+- The night's first trace is selected for me. After a commit, so is the oldest open one, or else the
+  next to appear.
+- A letter or a digit that hasn't been shown tonight does nothing.
 - A night ends when every trace has been named or has set.
 - A pause stops the clock, covers the display and takes no names. So does a window that's too small.
 - Nothing is saved.

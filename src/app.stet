@@ -5,17 +5,23 @@ import ./season { Season }
 import ./signal { Signal }
 import ./sketch { Sketch }
 
-// Each night starts paused, so that there's time to read the catalog.
+// Each night starts paused, so that there's time to read the catalog. `chosen` is the trace that
+// the next name is meant for. It's kept after that trace sets, so that a late name can't go to
+// another.
 pub type App {
   pub readonly season: Season,
   pub readonly is_paused: Bool = true,
-  pub readonly selected: Size? = none,
+  pub readonly chosen: Size? = none,
   pub readonly picked: Name? = none,
 }
   claim every method { @season.follows(old @season) }
   // Points and fixes come only from committing a name.
   claim every method except [commit] {
     @season.earned() == (old @season).earned() and @season.fixes == old @season.fixes
+  }
+  // Neither waiting nor picking a name turns the player to another trace.
+  claim every method except [proceed, select, move_selection, commit] {
+    if old @chosen is not none { @chosen == old @chosen }
   }
 
 pub type Phase = paused | listening | night_over | season_over
@@ -35,15 +41,24 @@ pub fn App.phase(self) -> Phase {
 
 // Starts, pauses or resumes the night, or moves on to the next one.
 pub fn App.proceed(edit self) {
+  claim if not (old @season.tonight).is_over() {
+    self == App { ..old self, is_paused: not old @is_paused }
+  }
+
   match @phase() {
     :paused => @is_paused = false
     :listening => @is_paused = true
     :night_over => {
       @season.begin_next_night()
-      (@is_paused, @selected, @picked) = (true, none, none)
+      (@is_paused, @chosen, @picked) = (true, none, none)
     }
     :season_over => {}
   }
+}
+
+// The trace that Enter would name.
+pub fn App.selected(self) -> Size? {
+  if @season.tonight.is_open(try @chosen) { @chosen } else { none }
 }
 
 fn App.open_traces(self) -> List<Size> {
@@ -57,22 +72,23 @@ pub fn App.tick(edit self) {
   claim @season.tonight.traces == before.traces
 
   // If the selected trace sets, Enter has nothing to commit.
-  claim if old @selected is some(index) and before.is_open(index) {
+  claim if (old self).selected() is some(index) {
     if @season.tonight.is_open(index) {
-      @selected == index
+      @selected() == index
     } else {
-      @selected is none and @picked is none
+      @selected() is none and @picked is none
     }
   }
 
   if @phase() is not :listening { return }
 
+  was_selected = @selected()
   @season.tick()
   tonight = @season.tonight
-  match @selected {
-    // No other trace takes its place, or a name that came just too late would go to that one.
-    some(index) => if not tonight.is_open(index) { (@selected, @picked) = (none, none) }
-    none => @selected = tonight.traces.find_where(trace => trace.signal.rise == tonight.now)
+  if @chosen is none {
+    @chosen = tonight.traces.find_where(trace => trace.signal.rise == tonight.now)
+  } else if @selected() != was_selected {
+    @picked = none
   }
 }
 
@@ -80,10 +96,11 @@ pub fn App.select(edit self, trace: Size) {
   // Once the player has asked for a trace that they've seen, no other is left selected.
   claim if @season.tonight.traces.get(trace) is some(wanted)
       and wanted.signal.rise <= @season.tonight.now {
-    @selected == if @season.tonight.is_open(trace) { some(trace) } else { none }
+    @selected() == if @season.tonight.is_open(trace) { some(trace) } else { none }
   }
 
-  if @season.tonight.is_open(trace) { @selected = trace }
+  asked_for = @season.tonight.traces.get(trace) else return
+  if asked_for.signal.rise <= @season.tonight.now { @chosen = trace }
 }
 
 // The item next to `current`, going round at the ends.
@@ -101,7 +118,7 @@ fn neighbor<T: Equal + Copy>(items: [T], current: T?, direction: Direction) -> T
 pub fn App.move_selection(edit self, direction: Direction) {
   tonight = @season.tonight
   across = @open_traces().sorted_by(index => tonight.traces[index].signal.khz_at(F64(tonight.now)))
-  @selected = neighbor(across, @selected, direction)
+  @chosen = neighbor(across, @chosen, direction) else @chosen
 }
 
 // The names in tonight's catalog, from the top.
@@ -127,7 +144,7 @@ pub fn App.picked_prediction(self) -> Prediction? {
 
 pub fn App.likeness(self) -> Sketch? {
   // It's sketched from the catalog's line as it is now, and not from the trace's real motion.
-  claim if @selected is some(index) and @picked is some(:craft(craft)) {
+  claim if @selected() is some(index) and @picked is some(:craft(craft)) {
     result == sketch.beside(
       Signal { ..@season.tonight.traces[index].signal, motion: none },
       @season.prediction(craft),
@@ -135,7 +152,7 @@ pub fn App.likeness(self) -> Sketch? {
   }
 
   if @picked is none { return none }
-  sketch.beside(@season.tonight.traces[try @selected].signal, @picked_prediction())
+  sketch.beside(@season.tonight.traces[try @selected()].signal, @picked_prediction())
 }
 
 pub fn App.commit(edit self) {
@@ -147,14 +164,14 @@ pub fn App.commit(edit self) {
   claim @season.tonight.now == before.now and @season.tonight.traces.size == before.traces.size
   claim every i, trace in before.traces {
     @season.tonight.traces[i].call == match old @picked {
-      some(name) if old @selected == i and trace.is_open(before.now) and not old @is_paused =>
+      some(name) if old @chosen == i and trace.is_open(before.now) and not old @is_paused =>
         some(Call { name, at: before.now })
       else => trace.call
     }
   }
 
   // The score rises by that trace's worth at this moment if the name is right, and else stays put.
-  claim @season.earned() - (old @season).earned() == match old @selected {
+  claim @season.earned() - (old @season).earned() == match old @chosen {
     some(i)
       if before.is_open(i) and old @picked == before.traces[i].source and not old @is_paused =>
         150 - (before.now - before.traces[i].signal.rise)
@@ -162,7 +179,7 @@ pub fn App.commit(edit self) {
   }
 
   if @is_paused { return }
-  (some(trace), some(name)) = (@selected, @picked) else return
+  (some(trace), some(name)) = (@selected(), @picked) else return
   @season.commit(trace, name)
-  (@selected, @picked) = (@open_traces().first(), none)
+  (@chosen, @picked) = (@open_traces().first(), none)
 }

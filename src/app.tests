@@ -20,7 +20,7 @@ test "the clock waits until the night is started, and stops in a pause" {
 }
 
 test "the first trace is selected, and a new one doesn't steal the selection" {
-  expect with_two_open().selected == 0
+  expect with_two_open().selected() == 0
 }
 
 test "a commit takes the last pick, and moves on to the next trace with none" {
@@ -31,7 +31,7 @@ test "a commit takes the last pick, and moves on to the next trace with none" {
   app.commit()
   expect app.season.tonight.traces[0].call
     == night.Call { name: :ground, at: app.season.tonight.now }
-  expect app.selected == 1 and app.picked is none and app.season.tonight.is_open(1)
+  expect app.selected() == 1 and app.picked is none and app.season.tonight.is_open(1)
 }
 
 test "a name that comes just too late doesn't go to another trace" {
@@ -47,7 +47,7 @@ test "only tonight's candidates and open traces can be chosen" {
   var app = with_two_open()
   app.pick(:craft(4))
   app.select(3)
-  expect app.picked is none and app.selected == 0
+  expect app.picked is none and app.selected() == 0
 }
 
 test "the pick and the selection go round" {
@@ -57,9 +57,9 @@ test "the pick and the selection go round" {
   app.move_pick(:forward)
   expect app.picked == Name.craft(0)
   app.move_selection(:forward)
-  expect app.selected == 1
+  expect app.selected() == 1
   app.move_selection(:forward)
-  expect app.selected == 0
+  expect app.selected() == 0
 }
 
 // The traces that would get a name if the player gave one now.

@@ -110,7 +110,7 @@ fn main_pane(state: App) {
   season = state.season
   match state.phase() {
     :listening => ui.canvas(
-      (edit frame) => waterfall.draw(edit frame, season.tonight, state.selected, state.likeness())
+      (edit frame) => waterfall.draw(edit frame, season.tonight, state.selected(), state.likeness())
     )
     :paused => page(() => reports.briefing(season))
     :night_over => page(() => reports.night_over(season))
@@ -127,7 +127,7 @@ fn page(contents: fn()) {
 
 fn selection(state: App) {
   tonight = state.season.tonight
-  index = state.selected else return ui.label("No trace is selected", style: Style { dim: true })
+  index = state.selected() else return ui.label("No trace is selected", style: Style { dim: true })
   trace = tonight.traces[index]
   ui.label(
     "Trace {waterfall.letter(index)}, since {trace.signal.rise / ticks_per_second} s, worth {trace.worth_at(tonight.now)}",

@@ -202,7 +202,7 @@ test "the sidebar tells what the latest settled traces were, and only the age of
   for state in play.listening_moments(seed) {
     tonight = state.season.tonight
     lines = Screen.of(state).below_catalog()
-    expect lines[0] == match state.selected {
+    expect lines[0] == match state.selected() {
       some(index) => {
         rise = tonight.traces[index].signal.rise
         "Trace {waterfall.letter(index)}, since {rise / 2} s, worth {150 + rise - tonight.now}"
@@ -288,7 +288,7 @@ test "each key selects or picks what's shown beside it" {
   expect game.screen.lines()[1].words().list()[1..5] == ["A", "D", "C", "B"]
   for (key, trace) in [("b", 1), ("\x1b[C", 0), ("C", 2), ("\x1b[D", 3), ("e", 3)] {
     game.press(key)
-    expect game.state.selected == trace
+    expect game.state.selected() == trace
   }
 
   for (key, row) in [("3", 2), ("\x1b[A", 1), ("0", 4), ("\x1b[B", 0), ("5", 0)] {
@@ -303,7 +303,7 @@ test "each night starts paused, with nothing selected or picked" {
   while game.state.phase() is :listening { game.press(".....") }
   game.press("1 ")
   expect game.screen.contains("Night 2: press Space to listen")
-  expect game.state.selected is none and game.state.picked is none
+  expect game.state.selected() is none and game.state.picked is none
 }
 
 // In this season's first night, A sets at 74 s, while B and C are open, and D appears at 75 s.

@@ -172,7 +172,7 @@ fn model_ink(state: App, index: Size) -> Ink {
   match trace.call {
     some(call) => if call.name == trace.source { :right } else { :wrong }
     none if trace.signal.set <= state.season.tonight.now => :missed
-    none => if state.selected == index { :selected } else { :open }
+    none => if state.selected() == index { :selected } else { :open }
   }
 }
 
@@ -197,7 +197,7 @@ fn model_picture(state: App, whole: Screen) -> List<Dot> {
     }
 
     dots += model_dots(shown, tonight.now, trace.signal, orbit, model_ink(state, index))
-    if state.selected == index and state.picked is not none {
+    if state.selected() == index and state.picked is not none {
       dots += model_dots(shown, tonight.now, trace.signal, sketched_orbit(state, whole), :sketched)
     }
   }
@@ -243,7 +243,7 @@ test "the bar marks the pass time that the catalog shows for the pick" (seed: In
     whole = Screen.of(state, window.size)
     shown = Display.of(whole)
     var bar = List.filled(shown.ticks_shown() / 4, false)
-    if state.selected is not none and state.picked is some(:craft(craft)) {
+    if state.selected() is not none and state.picked is some(:craft(craft)) {
       due = whole.prediction(craft).closest
       for tick in due.low * 2..=due.high * 2 {
         age = state.season.tonight.now - tick
@@ -268,7 +268,7 @@ test "each letter is as near its trace as it can be, and only the selected one s
       column = found else continue
       above = dot_at(shown, trace.signal.khz_at(F64(tonight.now))) / 2
       expect letters[min(column, above)..=max(column, above)].all(cell => cell.char != ' ')
-      reverse = state.selected == index
+      reverse = state.selected() == index
       expect letters[column].style == Style {
         ..backdrop,
         color: :numbered(if reverse { 229 } else { 87 }),

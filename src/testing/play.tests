@@ -7,7 +7,7 @@ fn act(edit state: App, edit rng: Rng) {
   match rng.below(40) {
     0..=3 => state.move_selection(:forward)
     4..=7 => state.pick(state.names()[rng.below(state.names().size)])
-    8 | 9 => if state.selected is some(index) {
+    8 | 9 => if state.selected() is some(index) {
       if rng.below(3) > 0 { state.pick(state.season.tonight.traces[index].source) }
       state.commit()
     }
@@ -41,7 +41,7 @@ test "careless play reaches every kind of trace, and picks craft that have fixes
   for state in [0, 1, 2, 3].flat_map(seed => listening_moments(seed)) {
     tonight = state.season.tonight
     if state.picked is some(:craft(craft)) and state.season.fixes[craft] > 0 {
-      if state.selected is not none { seen.add("a tightened sketch") }
+      if state.selected() is not none { seen.add("a tightened sketch") }
     }
 
     for index, trace in tonight.traces {
@@ -49,7 +49,7 @@ test "careless play reaches every kind of trace, and picks craft that have fixes
         seen.add(if trace.is_named_right() { "right" } else { "wrong" })
       } else if trace.signal.set <= tonight.now {
         seen.add("missed")
-      } else if tonight.is_open(index) and state.selected != index {
+      } else if tonight.is_open(index) and state.selected() != index {
         seen.add(if trace.source is :ground { "open interference" } else { "open craft" })
       }
     }
