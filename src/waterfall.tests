@@ -306,3 +306,27 @@ test "but for its slide, a steady craft looks just like interference until it's 
     ground.tick()
   }
 }
+
+test "the letters are in the order of their traces, and the arrows follow them" (
+  seed: Int,
+  window: Window,
+) {
+  for state in play.listening_moments(seed) {
+    tonight = state.season.tonight
+    letters = Display.of(Screen.of(state, window.size)).letters().filter(cell => cell.char != ' ')
+    across = letters.map(cell => Size(Int(cell.char) - 'A'))
+    for at, left in across {
+      right = across[(at + 1) % across.size]
+      expect at == across.size - 1
+        or tonight.traces[left].signal.khz_at(F64(tonight.now))
+          <= tonight.traces[right].signal.khz_at(F64(tonight.now))
+
+      var moved = copy state
+      moved.select(left)
+      moved.move_selection(:forward)
+      expect moved.selected() == right
+      moved.move_selection(:back)
+      expect moved.selected() == left
+    }
+  }
+}
