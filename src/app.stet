@@ -116,9 +116,7 @@ fn neighbor<T: Equal + Copy>(items: [T], current: T?, direction: Direction) -> T
 
 // Selects the next open trace across the display.
 pub fn App.move_selection(edit self, direction: Direction) {
-  tonight = @season.tonight
-  across = @open_traces().sorted_by(index => tonight.traces[index].signal.khz_at(F64(tonight.now)))
-  @chosen = neighbor(across, @chosen, direction) else @chosen
+  @chosen = neighbor(@season.tonight.open_by_frequency(), @chosen, direction) else @chosen
 }
 
 // The names in tonight's catalog, from the top.

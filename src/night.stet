@@ -150,6 +150,12 @@ pub fn Night.traces_where(self, is_wanted: fn(Trace) -> Bool) -> List<Size> {
   found
 }
 
+// The open traces, in their order across the display.
+pub fn Night.open_by_frequency(self) -> List<Size> {
+  open = @traces_where(trace => trace.is_open(@now))
+  open.sorted_by(index => @traces[index].signal.khz_at(F64(@now)))
+}
+
 pub fn Night.is_over(self) -> Bool {
   claim result == every trace in @traces { trace.call is not none or trace.signal.set <= @now }
 

@@ -105,17 +105,30 @@ fn layer_of(trace: Trace, now: Int, is_selected: Bool) -> Layer {
 
 pub fn letter(trace: Size) -> Char { Char(u8('A' + trace)) }
 
-// Puts each open trace's letter above it, or as near as the other letters allow.
+// A column for each letter, from the left, as near to those wanted as the others allow. There are
+// fewer if the display is too narrow for them all.
+fn spread_out(wanted: [Int], columns: Size) -> List<Int> {
+  var free = List<Int>.filled_by(columns, column => column), taken = List<Int>()
+  for best in wanted {
+    nearest = free.find_min_by(column => (column - best).abs()) else break
+    taken.push(free.remove(nearest))
+  }
+
+  taken.sorted()
+}
+
+// Puts each open trace's letter above it. Letters that crowd each other keep their traces' order.
 fn draw_letters(edit frame: Frame, plot: Plot, tonight: Night, selected: Size?) {
-  var free = List.filled_by(plot.columns, column => column)
-  for index, trace in tonight.traces {
-    if not tonight.is_open(index) { continue }
-    wanted = plot.dot_at(trace.signal.khz_at(F64(tonight.now))) / dots_across
-    nearest = free.find_min_by(column => (column - wanted).abs()) else return
+  across = tonight.open_by_frequency()
+  wanted = across.map(
+    index => plot.dot_at(tonight.traces[index].signal.khz_at(F64(tonight.now))) / dots_across
+  )
+  for at, column in spread_out(wanted, plot.columns) {
+    index = across[at]
     is_selected = selected == index
-    shade = layer_of(trace, tonight.now, is_selected).shades[2]
+    shade = layer_of(tonight.traces[index], tonight.now, is_selected).shades[2]
     style = Style { ..backdrop, color: :numbered(shade), bold: true, reverse: is_selected }
-    frame.put(gutter_columns + free.remove(nearest), 0, "{letter(index)}", style)
+    frame.put(gutter_columns + column, 0, "{letter(index)}", style)
   }
 }
 
