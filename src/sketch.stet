@@ -8,9 +8,30 @@ pub data Sketch { signal: Signal, window: Range? }
 
 const offset_khz = 2
 
+spec fn is_middle_of(value: Int, range: Range) -> Bool {
+  -1 <= (value - range.low) - (range.high - value) <= 1
+}
+
+spec fn is_midway(motion: Motion, line: Prediction) -> Bool {
+  is_middle_of(motion.closest, line.closest)
+    and is_middle_of(motion.height, line.height)
+    and match line.tumble {
+      some(range) => motion.tumble is some(tenths) and is_middle_of(tenths, range)
+      none => motion.tumble is none
+    }
+}
+
 // Draws from the middle of each range, so it gets closer with each fix. Interference has no
 // prediction, and is sketched straight.
 pub fn beside(heard: Signal, predicted: Prediction?) -> Sketch {
+  // The trace's time on the air would give away its pass time and height, so the sketch's motion
+  // has to come from the catalog alone.
+  claim result.window == predicted?.closest
+  claim match predicted {
+    some(line) => result.signal.motion is some(drawn) and is_midway(drawn, line)
+    none => result.signal.motion is none
+  }
+
   motion = predicted.map(line => Motion {
     closest: line.closest.middle(),
     height: line.height.middle(),
