@@ -19,6 +19,8 @@ pub type App {
   claim every method except [commit] {
     @season.earned() == (old @season).earned() and @season.fixes == old @season.fixes
   }
+  // Looking at a trace or trying a name takes no time, and earns nothing.
+  claim every method except [proceed, tick, commit] { @season == old @season }
   // Neither waiting nor picking a name turns the player to another trace.
   claim every method except [proceed, select, move_selection, commit] {
     if old @chosen is not none { @chosen == old @chosen }
@@ -125,10 +127,15 @@ pub fn App.names(self) -> List<Name> {
 }
 
 pub fn App.pick(edit self, name: Name) {
-  // Trying a name costs nothing and earns nothing.
-  claim @season == old @season
+  // Any of tonight's names can be picked, and no other.
+  claim @picked == match name {
+    :craft(craft) if craft >= @season.tonight.schedule.passes.size => old @picked
+    else => some(name)
+  }
 
-  if @names().has(name) { @picked = name }
+  names = @names()
+  prove if name is :craft(craft) and craft < names.size - 1 { names[craft] == name }
+  if names.has(name) { @picked = name }
 }
 
 pub fn App.move_pick(edit self, direction: Direction) {
