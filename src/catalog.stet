@@ -81,6 +81,15 @@ fn rise_window(line: Prediction) -> Range {
   }
 }
 
+// The catalog never lies about when a craft appears, unless that's before the clock starts.
+pub proof fn appears_when_predicted(tonight: Night, index: Size, craft: Size, fixes: Size) {
+  require index < tonight.traces.size and tonight.traces[index].source == :craft(craft)
+  require tonight.traces[index].signal.rise >= 0
+
+  spec window = rise_window(tonight.schedule.passes[craft].prediction(fixes))
+  claim window.low * 2 <= tonight.traces[index].signal.rise <= window.high * 2
+}
+
 // Says what to look for, in the color of the sketch.
 pub fn describe_pick(state: App) {
   title = title_of(state.picked else return, state.season.tonight)

@@ -1,6 +1,6 @@
 // One round: its candidates, the traces that are heard, the clock, and the names given.
 import ./schedule { Pass, Schedule }
-import ./signal { Motion, Signal, ticks_per_second }
+import ./signal { Motion, Signal, seconds_in_view, ticks_per_second }
 
 // A craft is known by its position, which is the same in the fleet and in each night's schedule.
 pub type Name = craft(Size) | ground
@@ -38,7 +38,7 @@ pub fn Trace.points(self) -> Int {
 // Every signal has set before its worth runs out.
 fn is_short_enough(signal: Signal) -> Bool { signal.set - signal.rise <= best_points }
 
-// A craft's time on the air is centered on its pass time.
+// A craft's time on the air is centered on its pass time, and is as long as its height allows.
 spec fn is_honest(trace: Trace, passes: [Pass]) -> Bool {
   match trace.source {
     :ground => trace.signal.motion is none
@@ -46,6 +46,8 @@ spec fn is_honest(trace: Trace, passes: [Pass]) -> Bool {
       and trace.signal.motion is some(motion)
       and motion.closest == passes[index].closest.actual
       and trace.signal.rise + trace.signal.set == 2 * motion.closest * ticks_per_second
+      and trace.signal.set - trace.signal.rise
+        == 2 * seconds_in_view(motion.height) * ticks_per_second
       and motion.height == passes[index].craft.height.actual
       and match passes[index].craft.tumble {
         some(tumble) => motion.tumble is some(tenths) and tenths == tumble.actual
