@@ -53,6 +53,14 @@ test "a pause stops the clock, covers the display and takes no names" {
   expect game.state.season == before and not game.screen.contains("kHz")
 }
 
+test "a pause hides the selected trace's line and the verdicts" {
+  var game = just_after_a_sets()
+  game.press("b")
+  expect Screen.of(game.state).below_catalog().size == 2
+  game.press(" ")
+  expect Screen.of(game.state).below_catalog().is_empty()
+}
+
 test "a window that's too small stops the clock, and q still quits" {
   var game = Game.new(1)
   game.press(" ")

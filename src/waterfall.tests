@@ -286,6 +286,23 @@ test "the noise is too sparse to hide a trace or pass for one" (seed: Int, windo
   }
 }
 
+fn all_dots(tonight: Night) -> List<Dot> {
+  var frame = Frame.new((44, 22))
+  draw(edit frame, tonight, none)
+  Display { rows: screen.cells_of(frame) }.dots()
+}
+
+test "the noise creeps down, and doesn't flicker" {
+  var empty = Night.new(last_night(1).schedule)
+  for _ in 0..20 {
+    staying = all_dots(empty).filter(dot => dot.age < 79)
+    empty.tick()
+    expect not staying.is_empty()
+    expect all_dots(empty).filter(dot => dot.age > 0)
+      == staying.map(dot => Dot { ..dot, age: dot.age + 1 })
+  }
+}
+
 // On a display that's one column wide, a trace's slide doesn't change which cells it's in.
 fn styles_drawn(tonight: Night, selected: Size?) -> List<Style> {
   var frame = Frame.new((5, 30))
