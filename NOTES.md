@@ -4,6 +4,17 @@
 - SPEC.md doesn't say what a wrong name costs. Here it scores nothing and uses the trace up.
 - SPEC.md doesn't say whether interference is to be named. Here it is, as "Ground", and it scores
   like any other trace, since a trace's worth would otherwise give away what it is.
+- Should guessing pay so well? Naming each trace the moment it appears, from the catalog's times
+  alone, averages about 4,550 points, which is the top rank. Watching each until 5 s after its pass,
+  and never being wrong, averages about 3,700. A wrong name could cost points instead.
+- Is "visibly" wide enough for a person? Only a model has judged it. In 20 seasons it confused no
+  trace if it could see 4 dots between two curves, and 2% of them if it needed 6. Wider gaps would
+  spread the nights out.
+- A quarter of traces come on the air in a fade, so they have a letter but no dots for up to 3 s.
+  Here their worth falls from the letter's appearance. It could wait for the first dot.
+- Should a pause cost anything? Here it's free, so pausing across each half-second beat holds the
+  clock still, with a frozen display showing in between. Each pause could cost a tick instead.
+- Between nights one q quits, even if it was meant as a pause just as the night ended. It could ask.
 
 ## Rules that must always hold
 1. **A trace is honest.** It's drawn from its own craft's pass time, height and tumble. A close pass
@@ -15,6 +26,7 @@
 4. **Earlier is better.** A right name earns more the sooner I give it, and a wrong one earns nothing.
 5. **The catalog never lies.** The truth is inside every range that it shows.
 6. **A right name pays off.** It tightens that craft's predictions, and no other craft's.
+7. **A name goes to the trace that I chose,** or to none if I'm too late.
 
 ## Other rules
 - One candidate keeps silent each night, so that the last trace can't be named by elimination.
@@ -28,6 +40,8 @@
 - The night's first trace is selected for me. After a commit, so is the oldest open one, or else the
   next to appear.
 - A letter or a digit that hasn't been shown tonight does nothing.
+- Where the selected trace shares a cell with another, or with the sketch, only it is shown.
+- Letters that crowd each other move aside, but stay in their traces' order, which ← and → follow.
 - A night ends when every trace has been named or has set.
 - A pause stops the clock, covers the display and takes no names. So does a window that's too small.
 - Nothing is saved.

@@ -37,7 +37,7 @@ pub fn show(edit state: App) {
 fn handle_input(edit state: App) {
   claim state.season.follows(old state.season)
 
-  // The beat goes on through a pause, or quick pauses could hold off every tick.
+  // The beat goes on through a pause, so that resuming doesn't put off the next tick.
   if ui.every("clock", 1s / ticks_per_second) { state.tick() }
 
   if state.phase() is :listening {
