@@ -356,3 +356,41 @@ test "two traces in one column keep their letters on their own sides" {
   game.press("a\x1b[C")
   expect game.screen.contains("Trace B")
 }
+
+fn Game.let_night_run(edit self) {
+  @press(" ")
+  while @state.phase() is :listening { @press(".") }
+}
+
+fn Game.let_season_run(edit self) {
+  @let_night_run()
+  while @state.phase() is :night_over {
+    @press(" ")
+    @let_night_run()
+  }
+}
+
+test "a q that's meant as a pause, just as the last trace sets, doesn't lose the season" {
+  var game = Game.new(3)
+  game.let_night_run()
+  expect game.screen.contains(" 88 s ")
+  game.press("q")
+  expect not game.session.has_quit() and game.screen.contains("Night 1: 0 of 4 right")
+}
+
+test "one q on the last screen leaves the score and the rank in view" {
+  var game = Game.new(3)
+  game.let_season_run()
+  game.press("q")
+  expect not game.session.has_quit()
+  expect game.screen.contains("The season: 0 of 39 right, 0 points")
+  expect game.screen.contains("Your rank: Static Collector")
+}
+
+test "Q pauses and quits, as q does" {
+  var game = Game.new(3)
+  game.press(" Q")
+  expect game.state.phase() is :paused and not game.session.has_quit()
+  game.press("Q")
+  expect game.session.has_quit()
+}
