@@ -6,11 +6,13 @@ import ./testing/screen { Screen, text_of }
 
 type Game { state: App, session: ui.Session, screen: Text = "" }
 
-fn Game.new(seed: Int) -> Game {
-  var game = Game { state: App.new(seed), session: ui.Session.new((80, 24)) }
+fn Game.of(take state: App) -> Game {
+  var game = Game { state, session: ui.Session.new((80, 24)) }
   game.press("")
   game
 }
+
+fn Game.new(seed: Int) -> Game { Game.of(App.new(seed)) }
 
 fn Game.press(edit self, keys: Str) {
   @session.send_keys(keys)
@@ -393,4 +395,58 @@ test "Q pauses and quits, as q does" {
   expect game.state.phase() is :paused and not game.session.has_quit()
   game.press("Q")
   expect game.session.has_quit()
+}
+
+const question = "Press q again to quit"
+
+// Some of these have a job, and some have none. The last ones are Tab, Backspace, Delete, F5,
+// Ctrl-Q and Alt-Q.
+const other_keys: List<Text> = [
+  " ", "\r", ".", "a", "B", "0", "1", "9", "w", "é", "\x1b[A", "\x1b[C", "\t", "\x7f", "\x1b[3~",
+  "\x1b[15~", "\x11", "\x1bq",
+]
+
+type Step = small_q | capital_q | other_key(u8) | wait(u8) | shrink_window | restore_window
+type Steps = List<Step> where it.size <= 12
+
+fn Game.perform(edit self, step: Step) {
+  match step {
+    :small_q => @press("q")
+    :capital_q => @press("Q")
+    :other_key(choice) => @press(other_keys[choice % other_keys.size])
+    :wait(ticks) => @wait(ticks % 8)
+    :shrink_window => @session.resize((60, 20))
+    :restore_window => @session.resize((80, 24))
+  }
+
+  @press("")
+}
+
+test "on any screen, the game ends at the second q in a row, and the first only pauses and asks" (
+  seed: Int,
+  steps: Steps,
+) {
+  set_time_limit(120s)
+  for state in play.moments(seed) {
+    // The twin never gets a q. It's paused instead, to show what the other keys usually do.
+    var game = Game.of(state), twin = Game.of(state), was_q_last = false
+    for step in steps {
+      game.perform(step)
+      if step is :small_q | :capital_q {
+        expect game.session.has_quit() == was_q_last
+        if was_q_last { break }
+        was_q_last = true
+        if twin.state.phase() is :listening { twin.state.proceed() }
+        twin.press("")
+      } else {
+        expect not game.session.has_quit()
+        if step is :other_key(_) { was_q_last = false }
+        twin.perform(step)
+      }
+
+      expect game.screen.contains(question) == was_q_last
+      expect game.state.season == twin.state.season and game.state.phase() == twin.state.phase()
+      if not was_q_last { expect game.screen == twin.screen }
+    }
+  }
 }
