@@ -14,7 +14,6 @@
   Here their worth falls from the letter's appearance. It could wait for the first dot.
 - Should a pause cost anything? Here it's free, so pausing across each half-second beat holds the
   clock still, with a frozen display showing in between. Each pause could cost a tick instead.
-- Between nights one q quits, even if it was meant as a pause just as the night ended. It could ask.
 
 ## Rules that must always hold
 1. **A trace is honest.** It's drawn from its own craft's pass time, height and tumble. A close pass
@@ -27,6 +26,7 @@
 5. **The catalog never lies.** The truth is inside every range that it shows.
 6. **A right name pays off.** It tightens that craft's predictions, and no other craft's.
 7. **A name goes to the trace that I chose,** or to none if I'm too late.
+8. **No single key ends the game,** Ctrl-C aside, whenever I press it.
 
 ## Other rules
 - One candidate keeps silent each night, so that the last trace can't be named by elimination.
@@ -44,4 +44,7 @@
 - Letters that crowd each other move aside, but stay in their traces' order, which ← and → follow.
 - A night ends when every trace has been named or has set.
 - A pause stops the clock, covers the display and takes no names. So does a window that's too small.
+- The question "Press q again to quit" takes the place of the line of keys. Any other key withdraws
+  it, even one with no job, and so does a paste. Time and resizing don't.
+- A night that q has paused stays paused until Space, even if the window was too small at the time.
 - Nothing is saved.

@@ -13,6 +13,7 @@ pub type App {
   pub readonly is_paused: Bool = true,
   pub readonly chosen: Size? = none,
   pub readonly picked: Name? = none,
+  pub readonly is_asking_to_quit: Bool = false,
 }
   claim every method { @season.follows(old @season) }
   // Points and fixes come only from committing a name.
@@ -57,6 +58,14 @@ pub fn App.proceed(edit self) {
     :season_over => {}
   }
 }
+
+// q is next to a, so the first press only pauses and asks, and a slip doesn't end the season.
+pub fn App.ask_to_quit(edit self) {
+  if @phase() is :listening { @is_paused = true }
+  @is_asking_to_quit = true
+}
+
+pub fn App.withdraw_question(edit self) { @is_asking_to_quit = false }
 
 // The trace that Enter would name.
 pub fn App.selected(self) -> Size? {

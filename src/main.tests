@@ -19,9 +19,26 @@ test "q quits, and the terminal is put back" {
   expect Stdout.out.contains("Kestrel")
 }
 
-test "Ctrl-C isn't a success" {
+test "Ctrl-C isn't a success, and quits at once, with or without the question" {
   run_as_written()
-  Stdin.after(1s, "\x03")
+  Stdin.after(1s, each("\x03", "q\x03"))
+  expect main() == 130
+}
+
+test "Q answers the question, however long it has stood" {
+  run_as_written()
+  Stdin.after(1s, "q")
+  Stdin.after(10m, "Q")
+  expect main() == 0 and Stdout.out.contains("Press q again to quit")
+}
+
+// These are Esc, Ctrl-L, Ctrl-Z, the keypad's 5 and a pasted q.
+test "a key that the game has no use for withdraws the question too" {
+  run_as_written()
+  Stdin.after(1s, "q")
+  Stdin.after(2s, each("\x1b", "\x0c", "\x1a", "\x1b[E", "\x1b[200~q\x1b[201~"))
+  Stdin.after(3s, "q")
+  Stdin.after(4s, "\x03")
   expect main() == 130
 }
 

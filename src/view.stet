@@ -14,24 +14,36 @@ const min_rows = 24
 const sidebar_columns = 35
 const verdicts_shown = 4
 const ticks_to_skip = 4
+const quit_question = "Press q again to quit"
+const question_style = Style { bold: true, color: :yellow }
 
 // This runs again after every key or timer, so the state only changes inside a handler.
 pub fn show(edit state: App) {
   // No key, timer or resize changes a name that has been given, or backdates a new one.
   claim state.season.follows(old state.season)
 
+  // This comes before any shortcut. Unlike `intercept_keys`, it also gets keys that have no name.
+  ui.on_event(event => handle_quitting(edit state, event))
   ui.with_size((columns, rows) => {
     if columns < min_columns or rows < min_rows {
-      ui.text(
-        "Make the window at least {min_columns} by {min_rows}. The clock is stopped. Press q to quit."
-      )
+      too_small(state)
     } else {
       layout(state)
       handle_input(edit state)
     }
   })
+}
 
-  if ui.is_pressed(:char('q')) { ui.quit() }
+// Returns false for a key that goes on to its usual job.
+fn handle_quitting(edit state: App, event: tui.Event) -> Bool {
+  is_q = event is :key(:char('q' | 'Q'), :plain)
+  if is_q {
+    if state.is_asking_to_quit { ui.quit() } else { state.ask_to_quit() }
+  } else if event is :key(..) | :unknown(_) | :paste(_) {
+    state.withdraw_question()
+  }
+
+  is_q
 }
 
 fn handle_input(edit state: App) {
@@ -41,8 +53,6 @@ fn handle_input(edit state: App) {
   if ui.every("clock", 1s / ticks_per_second) { state.tick() }
 
   if state.phase() is :listening {
-    // q is next to a, so it pauses first, and a slip doesn't end the season.
-    if ui.is_pressed(:char('q')) { state.proceed() }
     if ui.is_pressed(:char('.')) {
       for _ in 0..ticks_to_skip { state.tick() }
     }
@@ -75,6 +85,13 @@ table key_help(phase: app.Phase) -> Str {
   :season_over => "q quit"
 }
 
+// The question comes first, since the window may have room for nothing else.
+fn too_small(state: App) {
+  if state.is_asking_to_quit { ui.text(quit_question, style: question_style) }
+  ui.text("Make the window at least {min_columns} by {min_rows}. The clock is stopped.")
+  if not state.is_asking_to_quit { ui.text("Press q twice to quit.") }
+}
+
 fn layout(state: App) {
   title_bar(state)
   ui.row(height: :fill, gap: 1, () => {
@@ -91,7 +108,11 @@ fn layout(state: App) {
     })
   })
 
-  ui.label(" {key_help(state.phase())}", style: Style { dim: true })
+  if state.is_asking_to_quit {
+    ui.label(" {quit_question}", style: question_style)
+  } else {
+    ui.label(" {key_help(state.phase())}", style: Style { dim: true })
+  }
 }
 
 fn title_bar(state: App) {

@@ -4,6 +4,8 @@ import ./schedule
 import ./testing/play
 import ./testing/screen { Screen, text_of }
 
+const question = "Press q again to quit"
+
 type Game { state: App, session: ui.Session, screen: Text = "" }
 
 fn Game.of(take state: App) -> Game {
@@ -63,7 +65,7 @@ test "a pause hides the selected trace's line and the verdicts" {
   expect Screen.of(game.state).below_catalog().is_empty()
 }
 
-test "a window that's too small stops the clock, and q still quits" {
+test "a window that's too small stops the clock, and two q's still quit" {
   var game = Game.new(1)
   game.press(" ")
   before = copy game.state
@@ -71,6 +73,8 @@ test "a window that's too small stops the clock, and q still quits" {
   game.press("")
   game.wait(5)
   expect game.state == before and game.screen.contains("at least 80 by 24")
+  game.press("q")
+  expect game.screen.contains(question) and not game.session.has_quit()
   game.press("q")
   expect game.session.has_quit()
 }
@@ -153,14 +157,6 @@ test "picking a name describes it, sketches it and marks its pass time" {
   game.press("2")
   expect game.screen.contains("Thimble should appear at 6-32 s") and game.screen.contains("▐")
   expect game.screen.contains("bends sharply") and game.screen.contains("about every 8.0 s")
-}
-
-test "while listening, one q pauses and a second quits" {
-  var game = Game.new(1)
-  game.press(" q")
-  expect game.state.phase() is :paused and not game.session.has_quit()
-  game.press("q")
-  expect game.session.has_quit()
 }
 
 test "quick pauses don't hold the clock still" {
@@ -378,6 +374,13 @@ test "a q that's meant as a pause, just as the last trace sets, doesn't lose the
   expect game.screen.contains(" 88 s ")
   game.press("q")
   expect not game.session.has_quit() and game.screen.contains("Night 1: 0 of 4 right")
+  expect game.screen.contains(question)
+  game.press(" ")
+  expect game.screen.contains("Night 2: press Space") and not game.screen.contains(question)
+  game.press("q")
+  expect game.screen.contains(question) and not game.session.has_quit()
+  game.press("Q")
+  expect game.session.has_quit()
 }
 
 test "one q on the last screen leaves the score and the rank in view" {
@@ -389,21 +392,51 @@ test "one q on the last screen leaves the score and the rank in view" {
   expect game.screen.contains("Your rank: Static Collector")
 }
 
-test "Q pauses and quits, as q does" {
-  var game = Game.new(3)
-  game.press(" Q")
+test "while listening, one q pauses and a second quits, in either case" {
+  var game = Game.new(1)
+  game.press(each(" q", " Q"))
   expect game.state.phase() is :paused and not game.session.has_quit()
-  game.press("Q")
+  game.press(each("q", "Q"))
   expect game.session.has_quit()
 }
 
-const question = "Press q again to quit"
+test "Space withdraws the question and resumes, so the next q asks again" {
+  var game = Game.new(3)
+  game.press(" q")
+  expect game.state.phase() is :paused and game.screen.contains(question)
+  game.press(" ")
+  expect game.state.phase() is :listening and not game.screen.contains(question)
+  game.press("q")
+  expect game.state.phase() is :paused and game.screen.contains(question)
+  expect not game.session.has_quit()
+}
+
+test "in a window that's too small, q pauses the night and asks" {
+  var game = Game.new(3)
+  game.press(" ")
+  game.session.resize(each((60, 20), (24, 2)))
+  game.press("q")
+  expect game.screen.contains(question) and not game.session.has_quit()
+  game.session.resize((80, 24))
+  game.wait(5)
+  expect game.state.phase() is :paused and game.screen.contains(question)
+}
+
+test "on the last screen, q asks and a second quits, however small the window" {
+  var game = Game.new(3)
+  game.let_season_run()
+  game.session.resize(each((80, 24), (60, 20)))
+  game.press("q")
+  expect game.screen.contains(question) and not game.session.has_quit()
+  game.press("q")
+  expect game.session.has_quit()
+}
 
 // Some of these have a job, and some have none. The last ones are Tab, Backspace, Delete, F5,
-// Ctrl-Q and Alt-Q.
+// the keypad's 5, Ctrl-Q and Alt-Q.
 const other_keys: List<Text> = [
   " ", "\r", ".", "a", "B", "0", "1", "9", "w", "é", "\x1b[A", "\x1b[C", "\t", "\x7f", "\x1b[3~",
-  "\x1b[15~", "\x11", "\x1bq",
+  "\x1b[15~", "\x1b[E", "\x11", "\x1bq",
 ]
 
 type Step = small_q | capital_q | other_key(u8) | wait(u8) | shrink_window | restore_window
