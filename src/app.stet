@@ -184,11 +184,15 @@ pub fn App.commit(edit self) {
     }
   }
 
-  // The score rises by that trace's worth at this moment if the name is right, and else stays put.
-  claim @season.earned() - (old @season).earned() == match old @chosen {
-    some(i)
-      if before.is_open(i) and old @picked == before.traces[i].source and not old @is_paused =>
-        150 - (before.now - before.traces[i].signal.rise)
+  // The score rises by that trace's worth at this moment if the name is right, and falls by 300 if
+  // it's wrong. A name that goes nowhere costs nothing.
+  claim @season.earned() - (old @season).earned() == match (old @chosen, old @picked) {
+    (some(i), some(name)) if before.is_open(i) and not old @is_paused => if name
+        == before.traces[i].source {
+      300 - (before.now - before.traces[i].signal.rise)
+    } else {
+      -300
+    }
     else => 0
   }
 

@@ -10,7 +10,8 @@ pub data Call { name: Name, at: Int }
 
 pub data Trace { source: Name, signal: Signal, call: Call? = none }
 
-pub const best_points = 150
+pub const best_points = 300
+pub const wrong_name_cost = 300
 
 // What a right name earns at that tick. It's the same for every kind of trace of the same age.
 pub fn Trace.worth_at(self, tick: Int) -> Int { best_points - (tick - @signal.rise) }
@@ -24,15 +25,17 @@ pub fn Trace.is_settled(self, now: Int) -> Bool { @call is not none or @signal.s
 
 pub spec fn Trace.earned(self) -> Int {
   match @call {
-    some(call) if call.name == @source => 150 - (call.at - @signal.rise)
-    else => 0
+    some(call) if call.name == @source => 300 - (call.at - @signal.rise)
+    some(_) => -300
+    none => 0
   }
 }
 
 pub fn Trace.points(self) -> Int {
   claim result == @earned()
 
-  if @call is some(call) and @is_named_right() { @worth_at(call.at) } else { 0 }
+  call = @call else return 0
+  if @is_named_right() { @worth_at(call.at) } else { -wrong_name_cost }
 }
 
 // Every signal has set before its worth runs out.
@@ -207,9 +210,9 @@ pub proof fn earlier_earns_more(trace: Trace, early: Int, late: Int) {
     > Trace { ..trace, call: Call { name: trace.source, at: late } }.points()
 }
 
-// However late it comes, a right name beats a wrong one.
+// However late it comes, a right name beats leaving the trace unnamed.
 pub proof fn right_names_pay(night: Night, index: Size) {
   require index < night.traces.size and night.traces[index].is_named_right()
 
-  claim 0 < night.traces[index].points() <= 150
+  claim 0 < night.traces[index].points() <= 300
 }

@@ -18,16 +18,24 @@ test "traces are in the order that they appear" {
     == [(Name.ground, 10, 100), (Name.craft(0), 22, 98)]
 }
 
-test "a right name earns 150, less a point for each tick since the trace appeared" {
-  (tick, points) = each((21, 0), (22, 150), (23, 149), (97, 75), (98, 0))
+test "a right name earns 300, less a point for each tick since the trace appeared" {
+  (tick, points) = each((21, 0), (22, 300), (23, 299), (97, 225), (98, 0))
   var night = night_at(tick)
   expect night.commit(1, :craft(0)) == (points > 0)
   expect night.score() == points
 }
 
-test "a wrong name earns nothing, and can't be put right" {
-  var night = night_at(30)
-  expect night.commit(1, :ground) and not night.commit(1, :craft(0))
+test "a wrong name costs 300, whenever it's given and whatever the trace, and can't be put right" {
+  (trace, wrong, right) = each((0, Name.craft(0), Name.ground), (1, Name.ground, Name.craft(0)))
+  var night = night_at(each(22, 30, 97))
+  expect night.commit(trace, wrong)
+  expect not night.commit(trace, right) and not night.commit(trace, wrong)
+  expect night.score() == -300
+}
+
+test "a trace that sets without a name costs nothing, and nor does a wrong name that's too late" {
+  var night = night_at(100)
+  expect night.is_over() and not night.commit(1, :ground)
   expect night.score() == 0
 }
 
@@ -37,7 +45,7 @@ test "a score stays as it was committed" {
   for _ in 0..100 {
     night.tick()
     expect not night.commit(0, :ground) and not night.commit(1, :ground)
-    expect night.score() == 130 + 142
+    expect night.score() == 280 + 292
   }
 }
 

@@ -28,10 +28,11 @@ pub fn briefing(game: Season) {
   ui.label("    low     high    tumbling   ground")
   ui.label("")
   ui.text(
-    "Select a trace, pick a name to see it sketched alongside, and press Enter. You get one try, and sooner earns more. A right name tightens that craft's predictions."
+    "Select a trace, pick a name to see it sketched, and press Enter. You get one try. A right name tightens that craft's predictions, and sooner earns more."
   )
-  ui.label("")
-  ui.text("One craft in the catalog keeps silent.")
+  ui.label("A wrong name costs {night.wrong_name_cost} points.")
+  ui.label("Leaving a trace unnamed is free.")
+  ui.label("One craft in the catalog keeps silent.")
 }
 
 // One line on what a settled trace was, and what the player made of it.
@@ -43,7 +44,7 @@ pub fn verdict(index: Size, tonight: Night) {
     some(_) if trace.is_named_right() =>
       ui.label("{start} right, +{trace.points()}", style: Style { color: :green })
     some(call) => ui.label(
-      "{start} wrong: you said {catalog.title_of(call.name, tonight)}",
+      "{start} {trace.points()}: you said {catalog.title_of(call.name, tonight)}",
       style: Style { color: :red },
     )
   }

@@ -29,7 +29,7 @@ test "a perfect season scores every trace, and each name tightens its craft" (se
     season.begin_next_night()
   }
 
-  expect season.night_number() == 5 and season.score() == 150 * (4 + 6 + 8 + 10 + 11)
+  expect season.night_number() == 5 and season.score() == 300 * (4 + 6 + 8 + 10 + 11)
 }
 
 test "a wrong name tightens nothing, and nor does a second try" {
@@ -38,7 +38,7 @@ test "a wrong name tightens nothing, and nor does a second try" {
   source = season.tonight.traces[0].source
   season.commit(0, if source == :craft(0) { :craft(1) } else { :craft(0) })
   season.commit(0, source)
-  expect season.fixes.sum() == 0 and season.score() == 0
+  expect season.fixes.sum() == 0 and season.score() == -300
 }
 
 test "a night with no names ends when its last trace sets" {

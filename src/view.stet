@@ -122,7 +122,7 @@ fn title_bar(state: App) {
     ui.spacer()
     ui.label("Night {season.night_number()} of {sky.nights.size}   ")
     ui.label("{season.tonight.now / ticks_per_second} s   ".pad_start(8))
-    ui.label("Score {season.score()}".pad_end(11), style: Style { bold: true })
+    ui.label("Score {season.score()}".pad_end(13), style: Style { bold: true })
   })
 }
 

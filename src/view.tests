@@ -37,14 +37,14 @@ test "a name scores by when Enter is pressed, and not by when it was picked" {
   var game = Game.new(1)
   game.press(" ")
   game.wait(3)
-  expect game.screen.contains("worth 150")
+  expect game.screen.contains("worth 300")
   game.press("{game.right_key(0)}")
   game.wait(10)
   game.press("\r")
-  expect game.screen.contains("Score 140")
+  expect game.screen.contains("Score 290")
   game.press("a{game.right_key(0)}\r")
   game.wait(10)
-  expect game.screen.contains("Score 140")
+  expect game.screen.contains("Score 290")
 }
 
 test "a pause stops the clock, covers the display and takes no names" {
@@ -94,12 +94,12 @@ test "the catalog shows each craft's ranges" {
 test "the player is told at once what a trace was" {
   var game = Game.new(3)
   game.press(" .2\r")
-  expect game.screen.contains("A Thimble  right, +149")
+  expect game.screen.contains("A Thimble  right, +299")
   while not game.state.season.tonight.is_open(1) { game.press(".") }
   game.press("b3\r")
-  expect game.screen.contains("wrong: you said Moth")
+  expect game.screen.contains("-300: you said Moth")
   while game.state.phase() is :listening { game.press(".") }
-  expect game.screen.contains("Night 1: 1 of 4 right, 149 points")
+  expect game.screen.contains("Night 1: 1 of 4 right, -1 points")
   expect game.screen.count("set without a name") == 2
 }
 
@@ -123,7 +123,7 @@ test "a whole season can be played by its keys, and nothing is cut off" {
   expect game.screen.contains("Keeper of the Catalog") and game.screen.contains("--seed")
 }
 
-test "whatever is pressed, a name once given stays, and the score never falls" (
+test "whatever is pressed, a name once given stays, and only a new one moves the score" (
   seed: Int,
   choices: List<u8>,
 ) {
@@ -138,11 +138,22 @@ test "whatever is pressed, a name once given stays, and the score never falls" (
     before = copy game.state.season
     game.press(keys[choice % keys.size])
     after = game.state.season
-    expect after.score() >= before.score()
     same_night = after.past.get(before.past.size) else after.tonight
+    var change = 0
     for index, trace in before.tonight.traces {
-      if trace.call is not none { expect same_night.traces[index] == trace }
+      if trace.call is not none {
+        expect same_night.traces[index] == trace
+      } else if same_night.traces[index].call is some(call) {
+        expect keys[choice % keys.size] == "\r"
+        change += if call.name == trace.source {
+          300 - (before.tonight.now - trace.signal.rise)
+        } else {
+          -300
+        }
+      }
     }
+
+    expect after.score() == before.score() + change
   }
 }
 
@@ -174,7 +185,7 @@ test "quick pauses don't hold the clock still" {
 
 fn points_of(trace: night.Trace) -> Int {
   call = trace.call else return 0
-  if call.name == trace.source { 150 + trace.signal.rise - call.at } else { 0 }
+  if call.name == trace.source { 300 + trace.signal.rise - call.at } else { -300 }
 }
 
 fn title_of(name: night.Name, tonight: Night) -> Text {
@@ -186,7 +197,7 @@ fn verdict_of(index: Size, tonight: Night) -> Text {
   outcome = match trace.call {
     none => "set without a name"
     some(call) if call.name == trace.source => "right, +{points_of(trace)}"
-    some(call) => "wrong: you said {title_of(call.name, tonight)}"
+    some(call) => "-300: you said {title_of(call.name, tonight)}"
   }
 
   "{waterfall.letter(index)} {title_of(trace.source, tonight).pad_end(8)} {outcome}"
@@ -211,7 +222,7 @@ test "the sidebar tells what the latest settled traces were, and only the age of
     expect lines[0] == match state.selected() {
       some(index) => {
         rise = tonight.traces[index].signal.rise
-        "Trace {waterfall.letter(index)}, since {rise / 2} s, worth {150 + rise - tonight.now}"
+        "Trace {waterfall.letter(index)}, since {rise / 2} s, worth {300 + rise - tonight.now}"
       }
       none => "No trace is selected"
     }
@@ -250,7 +261,7 @@ test "the season's report adds up all five nights, and ranks that" (seed: Int) {
   last = play.moments(seed).last() else panic("a season ends")
   nights = last.season.past + [last.season.tonight]
   points = nights.flat_map(played => played.traces.map(points_of))
-  percent = points.sum() * 100 / (39 * 150)
+  percent = points.sum() * 100 / (39 * 300)
   ranks = [
     "Static Collector",
     "Backyard Listener",
@@ -285,7 +296,7 @@ test "a window that's too small covers the display and takes no names" {
   expect game.state == before and not game.screen.contains("kHz")
   game.session.resize((80, 24))
   game.press("\r")
-  expect game.screen.contains("Score 149")
+  expect game.screen.contains("Score 299")
 }
 
 test "each key selects or picks what's shown beside it" {
@@ -328,7 +339,7 @@ fn Game.names_given(self) -> Int {
 test "a late name doesn't go to a trace that has appeared since" {
   var game = just_after_a_sets()
   game.press(each(".1\r", "1.\r"))
-  expect game.names_given() == 0
+  expect game.names_given() == 0 and game.screen.contains("Score 0")
 }
 
 test "a name for a trace that has just set doesn't go to the one selected before" {
@@ -353,6 +364,64 @@ test "two traces in one column keep their letters on their own sides" {
   expect game.letters() == "ABCD"
   game.press("a\x1b[C")
   expect game.screen.contains("Trace B")
+}
+
+fn Game.wait_until(edit self, second: Int) { @wait(second * 2 - @state.season.tonight.now) }
+
+fn Game.ranges(self) -> List<schedule.Prediction> {
+  shown = Screen.of(@state)
+  List.filled_by(shown.candidates(), craft => shown.prediction(craft))
+}
+
+test "a right name, a wrong one, a right one and none add up to the night's points" {
+  var game = Game.new(3)
+  rough = game.ranges()
+  game.press(" ")
+  game.wait_until(27)
+  expect game.screen.contains("Trace A, since 17 s, worth 280")
+  game.press("2\r")
+  tightened = game.ranges()
+  expect game.screen.contains("Score 280") and tightened[1] != rough[1]
+
+  game.wait_until(33)
+  game.press("b0\r")
+  expect game.screen.contains("Score -20")
+  expect game.screen.contains("B Juniper  -300: you said Ground")
+  game.press("b4\r")
+  expect game.screen.contains("Score -20") and game.ranges() == tightened
+
+  game.wait_until(42)
+  game.press("c0\r")
+  game.wait_until(88)
+  expect game.screen.contains("Night 1: 2 of 4 right, 260 points")
+  expect game.screen.contains("B Juniper  -300: you said Ground")
+  expect game.screen.contains("D Kestrel  set without a name")
+}
+
+test "the worst season is shown whole, and each night's first page gave warning" {
+  var game = Game.new(3)
+  while game.state.phase() is not :season_over {
+    if game.state.phase() is :paused {
+      expect game.screen.contains("A wrong name costs 300 points.")
+      expect game.screen.contains("Leaving a trace unnamed is free.")
+    }
+
+    if game.state.phase() is not :listening {
+      game.press(" ")
+    } else if game.state.selected() is some(trace) {
+      // Kestrel and Thimble are as long as any name.
+      game.press(if game.right_key(trace) == '1' { "2\r" } else { "1\r" })
+    } else {
+      game.press(".")
+    }
+
+    expect not game.screen.contains("…")
+  }
+
+  expect Screen.of(game.state).title_bar().ends_with("Score -11700")
+  expect game.screen.contains("Night 5: 0 of 11 right, -3300 points")
+  expect game.screen.contains("The season: 0 of 39 right, -11700 points")
+  expect game.screen.contains("Your rank: Static Collector")
 }
 
 fn Game.let_night_run(edit self) {
