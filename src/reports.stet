@@ -65,19 +65,26 @@ pub fn night_over(game: Season) {
   ui.label("")
 }
 
-table rank(percent_of_best: Int) -> Str {
+table rank_at(percent_of_best: Int) -> Str {
   ..=19   => "Static Collector"
   20..=39 => "Backyard Listener"
-  40..=59 => "Night Watcher"
-  60..=74 => "Doppler Reader"
+  40..=69 => "Night Watcher"
+  70..=79 => "Doppler Reader"
   else    => "Keeper of the Catalog"
+}
+
+fn rank(score: Int, trace_count: Size) -> Str {
+  rank_at(score * 100 / (trace_count * night.best_points))
 }
 
 pub fn season_over(game: Season) {
   traces = game.past.flat_map(past => copy past.traces) + game.tonight.traces
-  percent = game.score() * 100 / (traces.size * night.best_points)
   ui.label("The season: {tally(traces)}, {game.score()} points", style: heading)
-  ui.label("Your rank: {rank(percent)}", style: Style { bold: true, color: :yellow })
+  ui.label("Your rank: {rank(game.score(), traces.size)}", style: Style {
+    bold: true,
+    color: :yellow,
+  })
+
   ui.label("")
   ui.text("To hear it again, use --seed {game.seed}")
 }

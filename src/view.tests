@@ -273,7 +273,7 @@ test "the season's report adds up all five nights, and ranks that" (seed: Int) {
   expect lines.has(
     "The season: {points.count(each => each > 0)} of 39 right, {points.sum()} points"
   )
-  expect lines.has("Your rank: {ranks[[20, 40, 60, 75].count(least => percent >= least)]}")
+  expect lines.has("Your rank: {ranks[[20, 40, 70, 80].count(least => percent >= least)]}")
 }
 
 test "nothing is cut off on the smallest screen, however the season goes" (seed: Int) {
