@@ -26,6 +26,10 @@ pub type App {
   claim every method except [proceed, select, move_selection, commit] {
     if old @chosen is not none { @chosen == old @chosen }
   }
+  // Nothing else raises the question of quitting, or withdraws it.
+  claim every method except [ask_to_quit, withdraw_question] {
+    @is_asking_to_quit == old @is_asking_to_quit
+  }
 
 pub type Phase = paused | listening | night_over | season_over
 pub type Direction = back | forward
@@ -61,6 +65,8 @@ pub fn App.proceed(edit self) {
 
 // q is next to a, so the first press only pauses and asks, and a slip doesn't end the season.
 pub fn App.ask_to_quit(edit self) {
+  claim @is_asking_to_quit and @phase() is not :listening
+
   if @phase() is :listening { @is_paused = true }
   @is_asking_to_quit = true
 }

@@ -22,6 +22,9 @@ pub fn show(edit state: App) {
   // No key, timer or resize changes a name that has been given, or backdates a new one.
   claim state.season.follows(old state.season)
 
+  // The harm to rule out: one key ends the game.
+  claim before ui.quit() { old state.is_asking_to_quit }
+
   // This comes before any shortcut. Unlike `intercept_keys`, it also gets keys that have no name.
   ui.on_event(event => handle_quitting(edit state, event))
   ui.with_size((columns, rows) => {
@@ -36,6 +39,11 @@ pub fn show(edit state: App) {
 
 // Returns false for a key that goes on to its usual job.
 fn handle_quitting(edit state: App, event: tui.Event) -> Bool {
+  // It quits just at a q that answers the question, and only a q leaves the question standing.
+  spec was_q = event == :key(:char('q'), :plain) or event == :key(:char('Q'), :plain)
+  claim (ui.quit called) == (was_q and old state.is_asking_to_quit)
+  claim if event is :key(..) { state.is_asking_to_quit == was_q and result == was_q }
+
   is_q = event is :key(:char('q' | 'Q'), :plain)
   if is_q {
     if state.is_asking_to_quit { ui.quit() } else { state.ask_to_quit() }
