@@ -1,7 +1,8 @@
 # Notes
 
 ## Open questions
-None.
+- A terminal repeats a key that's held, and the game can't tell that from two presses. So holding q
+  down quits. Should a second q that comes very quickly be ignored? Here it counts.
 
 ## Rules that must always hold
 1. **A trace is honest.** It's drawn from its own craft's pass time, height and tumble. A close pass
