@@ -193,11 +193,9 @@ pub fn App.commit(edit self) {
   // The score rises by that trace's worth at this moment if the name is right, and falls by 300 if
   // it's wrong. A name that goes nowhere costs nothing.
   claim @season.earned() - (old @season).earned() == match (old @chosen, old @picked) {
-    (some(i), some(name)) if before.is_open(i) and not old @is_paused => if name
-        == before.traces[i].source {
-      300 - (before.now - before.traces[i].signal.rise)
-    } else {
-      -300
+    (some(i), some(name)) if before.is_open(i) and not old @is_paused => {
+      trace = before.traces[i]
+      if name == trace.source { 300 - (before.now - trace.signal.rise) } else { -300 }
     }
     else => 0
   }

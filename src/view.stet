@@ -43,6 +43,7 @@ fn handle_quitting(edit state: App, event: tui.Event) -> Bool {
   spec was_q = event == :key(:char('q'), :plain) or event == :key(:char('Q'), :plain)
   claim (ui.quit called) == (was_q and old state.is_asking_to_quit)
   claim if event is :key(..) { state.is_asking_to_quit == was_q and result == was_q }
+  claim if was_q and not old state.is_asking_to_quit { state.phase() is not :listening }
 
   is_q = event is :key(:char('q' | 'Q'), :plain)
   if is_q {
