@@ -1,8 +1,7 @@
 # Notes
 
 ## Open questions
-- A terminal repeats a key that's held, and the game can't tell that from two presses. So holding q
-  down quits. Should a second q that comes very quickly be ignored? Here it counts.
+None.
 
 ## Rules that must always hold
 1. **A trace is honest.** It's drawn from its own craft's pass time, height and tumble. A close pass
@@ -16,9 +15,16 @@
 6. **A right name pays off.** It tightens that craft's predictions, and no other craft's.
 7. **A name goes to the trace that I chose,** or to none if I'm too late.
 8. **No single key ends the game,** Ctrl-C aside, whenever I press it.
+9. **The logbook is faithful.** It draws a trace dot for dot as it was heard at that moment, or would
+   have been had the night gone on.
+10. **The logbook only looks.** Nothing that I do in it changes a name, the score, the clock or a
+    prediction.
+11. **The logbook gives nothing away.** It shows nothing of a night that isn't over, and no true
+    height or fade before the season is.
 
 ## Other rules
-- One candidate keeps silent each night, so that the last trace can't be named by elimination.
+- One candidate keeps silent each night, so that the last trace can't be named by elimination. The
+  night's report says which.
 - "Visibly" means that two ranges of pass time are 4 s apart, or that a range of height or tumble
   starts a quarter above the other's end, or that just one craft tumbles.
 - Interference scores like any other trace, since a trace's worth would otherwise give it away.
@@ -39,10 +45,24 @@
   next to appear.
 - A letter or a digit that hasn't been shown tonight does nothing.
 - Where the selected trace shares a cell with another, or with the sketch, only it is shown.
-- Letters that crowd each other move aside, but stay in their traces' order, which ← and → follow.
+- Letters that crowd each other move aside, but stay in their traces' order, which ← and → follow in
+  play.
 - A night ends when every trace has been named or has set.
 - A pause stops the clock, covers the display and takes no names. So does a window that's too small.
 - The question "Press q again to quit" takes the place of the line of keys. Any other key withdraws
   it, even one with no job, and so does a paste. Time and resizing don't.
 - A night that q has paused stays paused until Space, even if the window was too small at the time.
+- The logbook opens on a report, and on the page before any night but the first, where the line of
+  keys offers it. A night has started at the first Space, even if it's paused before the clock moves.
+- The logbook opens afresh each time, on the latest finished night. On any night it starts at the
+  first trace that wasn't named right, or else at A. Closing it leaves the earlier screen as it was.
+- Selecting a trace in the logbook, even the one that's selected, winds to half a second before it
+  sets and picks its right name. Winding stays within that trace's time on the air.
+- The logbook's catalog is as it stood when that night began, with nothing dimmed, and its sketches
+  and descriptions use those ranges. Its title bar has the present score.
+- In the logbook every trace but the selected one has its verdict's color at every moment, and so
+  lies under the sketch, as a settled trace does in play. All that are on the air have their letters.
+- The logbook's sidebar gives the selected trace's verdict, when it appeared and was named, the ranges
+  that a right name tightened its craft to, and the craft that kept silent. It adds the true pass
+  time, height and fade once the season is over. Times are rounded down to seconds, as the clock is.
 - Nothing is saved.
