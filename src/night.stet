@@ -161,6 +161,15 @@ pub fn Night.open_by_frequency(self) -> List<Size> {
   open.sorted_by(index => @traces[index].signal.khz_at(F64(@now)))
 }
 
+// The candidate that leaves no trace.
+pub fn Night.silent_craft(self) -> Size? {
+  for craft in 0..@schedule.passes.size {
+    if not @traces.any(trace => trace.source == :craft(craft)) { return craft }
+  }
+
+  none
+}
+
 pub fn Night.is_over(self) -> Bool {
   claim result == every trace in @traces { trace.call is not none or trace.signal.set <= @now }
 

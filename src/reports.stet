@@ -50,6 +50,11 @@ pub fn verdict(index: Size, tonight: Night) {
   }
 }
 
+pub fn silence(tonight: Night) {
+  craft = tonight.silent_craft() else panic("one candidate keeps silent each night")
+  ui.label("{catalog.title_of(:craft(craft), tonight)} kept silent")
+}
+
 fn count_right(traces: [Trace]) -> Int { traces.count(trace => trace.is_named_right()) }
 
 fn tally(traces: [Trace]) -> Text { "{count_right(traces)} of {traces.size} right" }
@@ -62,6 +67,7 @@ pub fn night_over(game: Season) {
   )
   ui.label("")
   for index in 0..tonight.traces.size { verdict(index, tonight) }
+  silence(tonight)
   ui.label("")
 }
 

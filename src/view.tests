@@ -257,6 +257,18 @@ test "a night's report lists every trace" (seed: Int) {
   }
 }
 
+test "a night's report says which craft kept silent, and nothing says so sooner" (seed: Int) {
+  for state in play.moments(seed) {
+    tonight = state.season.tonight
+    heard = tonight.traces.map(trace => title_of(trace.source, tonight))
+    silent = tonight.schedule.passes.filter(pass => not heard.has(pass.craft.name))
+    lines =
+      Screen.of(state).rows.map(row => text_of(row)).filter(line => line.contains("kept silent"))
+    expect lines.size == if tonight.is_over() { 1 } else { 0 }
+    expect lines.all(line => line.contains("│ {silent[0].craft.name} kept silent "))
+  }
+}
+
 test "the season's report adds up all five nights, and ranks that" (seed: Int) {
   last = play.moments(seed).last() else panic("a season ends")
   nights = last.season.past + [last.season.tonight]
@@ -396,6 +408,7 @@ test "a right name, a wrong one, a right one and none add up to the night's poin
   expect game.screen.contains("Night 1: 2 of 4 right, 260 points")
   expect game.screen.contains("B Juniper  -300: you said Ground")
   expect game.screen.contains("D Kestrel  set without a name")
+  expect game.screen.contains("Moth kept silent")
 }
 
 test "the worst season is shown whole, and each night's first page gave warning" {
