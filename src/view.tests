@@ -1,37 +1,11 @@
-// A Session runs the view with no terminal.
 import ./estimate
 import ./schedule
+import ./testing/game { Game }
 import ./testing/play
 import ./testing/screen { Screen, text_of }
+import ./testing/verdicts { points_of, title_of, verdict_of }
 
 const question = "Press q again to quit"
-
-type Game { state: App, session: ui.Session, screen: Text = "" }
-
-fn Game.of(take state: App) -> Game {
-  var game = Game { state, session: ui.Session.new((80, 24)) }
-  game.press("")
-  game
-}
-
-fn Game.new(seed: Int) -> Game { Game.of(App.new(seed)) }
-
-fn Game.press(edit self, keys: Str) {
-  @session.send_keys(keys)
-  frame = @session.render((edit provider) => with ui.View = edit provider { show(edit @state) })
-  @screen = frame.text()
-}
-
-fn Game.wait(edit self, ticks: Int) {
-  for _ in 0..ticks {
-    @session.advance(500ms)
-    @press("")
-  }
-}
-
-fn Game.right_key(self, trace: Size) -> Char {
-  catalog.key_of(@state.season.tonight.traces[trace].source)
-}
 
 test "a name scores by when Enter is pressed, and not by when it was picked" {
   var game = Game.new(1)
@@ -181,26 +155,6 @@ test "quick pauses don't hold the clock still" {
   }
 
   expect game.state.season.tonight.now == start + 5
-}
-
-fn points_of(trace: night.Trace) -> Int {
-  call = trace.call else return 0
-  if call.name == trace.source { 300 + trace.signal.rise - call.at } else { -300 }
-}
-
-fn title_of(name: night.Name, tonight: Night) -> Text {
-  if name is :craft(craft) { tonight.schedule.passes[craft].craft.name } else { "Ground" }
-}
-
-fn verdict_of(index: Size, tonight: Night) -> Text {
-  trace = tonight.traces[index]
-  outcome = match trace.call {
-    none => "set without a name"
-    some(call) if call.name == trace.source => "right, +{points_of(trace)}"
-    some(call) => "-300: you said {title_of(call.name, tonight)}"
-  }
-
-  "{waterfall.letter(index)} {title_of(trace.source, tonight).pad_end(8)} {outcome}"
 }
 
 test "the title bar shows the night, the clock and all the points so far" (seed: Int) {
@@ -378,8 +332,6 @@ test "two traces in one column keep their letters on their own sides" {
   expect game.screen.contains("Trace B")
 }
 
-fn Game.wait_until(edit self, second: Int) { @wait(second * 2 - @state.season.tonight.now) }
-
 fn Game.ranges(self) -> List<schedule.Prediction> {
   shown = Screen.of(@state)
   List.filled_by(shown.candidates(), craft => shown.prediction(craft))
@@ -435,19 +387,6 @@ test "the worst season is shown whole, and each night's first page gave warning"
   expect game.screen.contains("Night 5: 0 of 11 right, -3300 points")
   expect game.screen.contains("The season: 0 of 39 right, -11700 points")
   expect game.screen.contains("Your rank: Static Collector")
-}
-
-fn Game.let_night_run(edit self) {
-  @press(" ")
-  while @state.phase() is :listening { @press(".") }
-}
-
-fn Game.let_season_run(edit self) {
-  @let_night_run()
-  while @state.phase() is :night_over {
-    @press(" ")
-    @let_night_run()
-  }
 }
 
 test "a q that's meant as a pause, just as the last trace sets, doesn't lose the season" {
