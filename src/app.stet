@@ -4,6 +4,7 @@ import ./schedule { Prediction }
 import ./season { Season }
 import ./signal { Signal }
 import ./sketch { Sketch }
+import ./stepping { Direction, neighbor }
 
 // Each night starts paused, so that there's time to read the catalog. `chosen` is the trace that
 // the next name is meant for. It's kept after that trace sets, so that a late name can't go to
@@ -32,7 +33,6 @@ pub type App {
   }
 
 pub type Phase = paused | listening | night_over | season_over
-pub type Direction = back | forward
 
 pub fn App.new(seed: Int) -> App { App { season: Season.new(seed) } }
 
@@ -120,26 +120,12 @@ pub fn App.select(edit self, trace: Size) {
   if asked_for.signal.rise <= @season.tonight.now { @chosen = trace }
 }
 
-// The item next to `current`, going round at the ends.
-fn neighbor<T: Equal + Copy>(items: [T], current: T?, direction: Direction) -> T? {
-  at = items.find_where(item => current == some(item))
-  match (at, direction) {
-    (some(index), :forward) => items[(index + 1) % items.size]
-    (some(index), :back) => items[(index + items.size - 1) % items.size]
-    (none, :forward) => items.first()
-    (none, :back) => items.last()
-  }
-}
-
 // Selects the next open trace across the display.
 pub fn App.move_selection(edit self, direction: Direction) {
   @chosen = neighbor(@season.tonight.open_by_frequency(), @chosen, direction) else @chosen
 }
 
-// The names in tonight's catalog, from the top.
-pub fn App.names(self) -> List<Name> {
-  List.filled_by(@season.tonight.schedule.passes.size, craft => Name.craft(craft)) + [Name.ground]
-}
+pub fn App.names(self) -> List<Name> { @season.tonight.names() }
 
 pub fn App.pick(edit self, name: Name) {
   // Any of tonight's names can be picked, and no other.

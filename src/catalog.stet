@@ -49,18 +49,26 @@ fn is_accounted_for(name: Name, tonight: Night) -> Bool {
     and tonight.traces.any(trace => trace.source == name and trace.is_settled(tonight.now))
 }
 
-pub fn show(state: App) {
-  tonight = state.season.tonight
+pub fn list(tonight: Night, prediction: fn(Size) -> Prediction, style_of: fn(Name) -> Style) {
   ui.label("  Craft    Pass s Height km  Fade s", style: Style { underline: true })
-  for name in state.names() {
+  for name in tonight.names() {
     details = match name {
-      :craft(craft) => features(state.season.prediction(craft))
+      :craft(craft) => features(prediction(craft))
       :ground => "interference, straight"
     }
 
-    style = Style { reverse: state.picked == name, dim: is_accounted_for(name, tonight) }
-    ui.label("{key_of(name)} {title_of(name, tonight).pad_end(7)} {details}", style: style)
+    ui.label("{key_of(name)} {title_of(name, tonight).pad_end(7)} {details}", style: style_of(name))
   }
+}
+
+// Tonight's catalog, as it stands.
+pub fn show(state: App) {
+  tonight = state.season.tonight
+  list(
+    tonight,
+    craft => state.season.prediction(craft),
+    name => Style { reverse: state.picked == name, dim: is_accounted_for(name, tonight) },
+  )
 }
 
 table bend_in_words(height: Int) -> Str {
@@ -91,14 +99,18 @@ pub proof fn appears_when_predicted(tonight: Night, index: Size, craft: Size, fi
 }
 
 // Says what to look for, in the color of the sketch.
-pub fn describe_pick(state: App) {
-  title = title_of(state.picked else return, state.season.tonight)
+pub fn describe(name: Name, tonight: Night, predicted: Prediction?) {
+  title = title_of(name, tonight)
   style = Style { color: :magenta }
-  line = state.picked_prediction() else return ui.text(
+  line = predicted else return ui.text(
     "{title} stays straight and never fades. It may come at any time.",
     style: style,
   )
   ui.label("{title} should appear at {span(rise_window(line))} s", style: style)
   ui.label(bend_in_words(line.height.middle()), style: style)
   ui.label(tumble_in_words(line.tumble), style: style)
+}
+
+pub fn describe_pick(state: App) {
+  describe(state.picked else return, state.season.tonight, state.picked_prediction())
 }

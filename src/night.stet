@@ -155,10 +155,18 @@ pub fn Night.traces_where(self, is_wanted: fn(Trace) -> Bool) -> List<Size> {
   found
 }
 
-// The open traces, in their order across the display.
+// The traces that pass the test, in their order across the display at that tick.
+pub fn Night.by_frequency(self, tick: Int, is_wanted: fn(Trace) -> Bool) -> List<Size> {
+  @traces_where(is_wanted).sorted_by(index => @traces[index].signal.khz_at(F64(tick)))
+}
+
 pub fn Night.open_by_frequency(self) -> List<Size> {
-  open = @traces_where(trace => trace.is_open(@now))
-  open.sorted_by(index => @traces[index].signal.khz_at(F64(@now)))
+  @by_frequency(@now, trace => trace.is_open(@now))
+}
+
+// The names in its catalog, from the top.
+pub fn Night.names(self) -> List<Name> {
+  List.filled_by(@schedule.passes.size, craft => Name.craft(craft)) + [Name.ground]
 }
 
 // The candidate that leaves no trace.

@@ -117,11 +117,10 @@ fn spread_out(wanted: [Int], columns: Size) -> List<Int> {
   taken.sorted()
 }
 
-// Puts each open trace's letter above it. Letters that crowd each other keep their traces' order.
-fn draw_letters(edit frame: Frame, plot: Plot, tonight: Night, selected: Size?) {
-  across = tonight.open_by_frequency()
+// Puts those traces' letters above them. Letters that crowd each other keep their traces' order.
+fn draw_letters(edit frame: Frame, plot: Plot, tonight: Night, across: [Size], selected: Size?) {
   wanted = across.map(
-    index => plot.dot_at(tonight.traces[index].signal.khz_at(F64(tonight.now))) / dots_across
+    index => plot.dot_at(tonight.traces[index].signal.khz_at(F64(plot.now))) / dots_across
   )
   for at, column in spread_out(wanted, plot.columns) {
     index = across[at]
@@ -162,10 +161,24 @@ fn draw_window(edit frame: Frame, plot: Plot, seconds: Range) {
   }
 }
 
+// The display in play, where just the open traces have letters.
 pub fn draw(edit frame: Frame, tonight: Night, selected: Size?, likeness: Sketch? = none) {
+  draw_at(edit frame, tonight, tonight.now, tonight.open_by_frequency(), selected, likeness)
+}
+
+// The dots are those of that moment, but the colors go by the night's own clock. `lettered` is in
+// the order across the display.
+fn draw_at(
+  edit frame: Frame,
+  tonight: Night,
+  moment: Int,
+  lettered: [Size],
+  selected: Size?,
+  likeness: Sketch?,
+) {
   if frame.columns <= gutter_columns or frame.rows <= 2 { return }
 
-  var plot = Plot.new(frame.columns - gutter_columns, frame.rows - 2, tonight.now)
+  var plot = Plot.new(frame.columns - gutter_columns, frame.rows - 2, moment)
   plot.add_noise()
   for index, trace in tonight.traces {
     plot.add_signal(trace.signal, layer_of(trace, tonight.now, selected == index))
@@ -187,5 +200,5 @@ pub fn draw(edit frame: Frame, tonight: Night, selected: Size?, likeness: Sketch
 
   draw_scales(edit frame, plot)
   if likeness?.window is some(seconds) { draw_window(edit frame, plot, seconds) }
-  draw_letters(edit frame, plot, tonight, selected)
+  draw_letters(edit frame, plot, tonight, lettered, selected)
 }
