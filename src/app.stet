@@ -1,4 +1,5 @@
-// What the player can do: select a trace, pick a name for it, and commit that.
+// What the player can do: select a trace, pick a name for it, commit that, and look back afterward.
+import ./logbook { Logbook }
 import ./night { Call, Name }
 import ./schedule { Prediction }
 import ./season { Season }
@@ -8,13 +9,15 @@ import ./stepping { Direction, neighbor }
 
 // Each night starts paused, so that there's time to read the catalog. `chosen` is the trace that
 // the next name is meant for. It's kept after that trace sets, so that a late name can't go to
-// another.
+// another. `logbook` is there while it's open.
 pub type App {
   pub readonly season: Season,
+  pub readonly has_started: Bool = false,
   pub readonly is_paused: Bool = true,
   pub readonly chosen: Size? = none,
   pub readonly picked: Name? = none,
   pub readonly is_asking_to_quit: Bool = false,
+  pub readonly logbook: Logbook? = none,
 }
   claim every method { @season.follows(old @season) }
   // Points and fixes come only from committing a name.
@@ -49,15 +52,15 @@ pub fn App.phase(self) -> Phase {
 // Starts, pauses or resumes the night, or moves on to the next one.
 pub fn App.proceed(edit self) {
   claim if not (old @season.tonight).is_over() {
-    self == App { ..old self, is_paused: not old @is_paused }
+    self == App { ..old self, has_started: true, is_paused: not old @is_paused }
   }
 
   match @phase() {
-    :paused => @is_paused = false
+    :paused => (@has_started, @is_paused) = (true, false)
     :listening => @is_paused = true
     :night_over => {
       @season.begin_next_night()
-      (@is_paused, @chosen, @picked) = (true, none, none)
+      (@has_started, @is_paused, @chosen, @picked) = (false, true, none, none)
     }
     :season_over => {}
   }
@@ -72,6 +75,17 @@ pub fn App.ask_to_quit(edit self) {
 }
 
 pub fn App.withdraw_question(edit self) { @is_asking_to_quit = false }
+
+// The logbook is shut from the start of a night until it's over, pauses included.
+pub fn App.can_open_logbook(self) -> Bool {
+  @season.tonight.is_over() or (not @has_started and not @season.past.is_empty())
+}
+
+pub fn App.open_logbook(edit self) {
+  if @can_open_logbook() { @logbook = Logbook.of(@season) }
+}
+
+pub fn App.close_logbook(edit self) { @logbook = none }
 
 // The trace that Enter would name.
 pub fn App.selected(self) -> Size? {

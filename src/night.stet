@@ -194,6 +194,11 @@ pub spec fn Night.has_fix_for(self, craft: Size) -> Bool {
   }
 }
 
+// Whether that craft was heard, and named right.
+pub fn Night.is_named_right(self, craft: Size) -> Bool {
+  @traces.any(trace => trace.source == :craft(craft) and trace.is_named_right())
+}
+
 pub spec fn Night.earned(self) -> Int { @traces.sum(trace => trace.earned()) }
 
 pub fn Night.score(self) -> Int {

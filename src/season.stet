@@ -105,6 +105,10 @@ pub fn Season.begin_next_night(edit self) {
   @past.push(replace(edit @tonight, @to_come.remove(0)))
 }
 
+pub fn Season.finished_nights(self) -> List<Night> {
+  if @tonight.is_over() { @past + [@tonight] } else { @past }
+}
+
 pub fn Season.night_number(self) -> Int { @past.size + 1 }
 
 pub spec fn Season.earned(self) -> Int { @past.sum(night => night.earned()) + @tonight.earned() }

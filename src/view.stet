@@ -3,6 +3,8 @@ import extra/term_ui as ui
 import extra/tui { Style }
 import ./app { App }
 import ./catalog
+import ./logbook { Logbook }
+import ./logbook_view
 import ./night { Night }
 import ./reports
 import ./signal { ticks_per_second }
@@ -31,7 +33,7 @@ pub fn show(edit state: App) {
     if columns < min_columns or rows < min_rows {
       too_small(state)
     } else {
-      layout(state)
+      if state.logbook is some(book) { logbook_layout(state, book) } else { layout(state) }
       handle_input(edit state)
     }
   })
@@ -61,6 +63,18 @@ fn handle_input(edit state: App) {
   // The beat goes on through a pause, so that resuming doesn't put off the next tick.
   if ui.every("clock", 1s / ticks_per_second) { state.tick() }
 
+  if state.logbook is none { handle_game_keys(edit state) } else { handle_logbook_keys(edit state) }
+}
+
+fn is_l_pressed() -> Bool { ui.is_pressed(:char('l')) or ui.is_pressed(:char('L')) }
+
+fn handle_logbook_keys(edit state: App) {
+  if is_l_pressed() or ui.is_pressed(:escape) or ui.is_pressed(:char(' ')) { state.close_logbook() }
+}
+
+fn handle_game_keys(edit state: App) {
+  claim state.season.follows(old state.season)
+
   if state.phase() is :listening {
     if ui.is_pressed(:char('.')) {
       for _ in 0..ticks_to_skip { state.tick() }
@@ -85,13 +99,15 @@ fn handle_input(edit state: App) {
   if ui.is_pressed(:up) { state.move_pick(:back) }
   if ui.is_pressed(:down) { state.move_pick(:forward) }
   if ui.is_pressed(:char(' ')) { state.proceed() }
+  if is_l_pressed() { state.open_logbook() }
 }
 
-table key_help(phase: app.Phase) -> Str {
-  :paused      => "Space listen   0-9 ↑↓ look up a name   q quit"
-  :listening   => "a-k ←→ trace   0-9 ↑↓ name   Enter commit   . skip 2 s   Space pause"
-  :night_over  => "Space next night   q quit"
-  :season_over => "q quit"
+table key_help(phase: app.Phase, can_open_logbook: Bool) -> Str {
+  :paused      | false => "Space listen   0-9 ↑↓ look up a name   q quit"
+  :paused      | true  => "Space listen   0-9 ↑↓ look up a name   l logbook   q quit"
+  :listening   | _     => "a-k ←→ trace   0-9 ↑↓ name   Enter commit   . skip 2 s   Space pause"
+  :night_over  | _     => "Space next night   l logbook   q quit"
+  :season_over | _     => "l logbook   q quit"
 }
 
 // The question comes first, since the window may have room for nothing else.
@@ -102,37 +118,60 @@ fn too_small(state: App) {
 }
 
 fn layout(state: App) {
-  title_bar(state)
-  ui.row(height: :fill, gap: 1, () => {
-    ui.column(width: :fill, () => main_pane(state))
-    ui.column(width: :fixed(sidebar_columns), () => {
+  season = state.season
+  title_bar(
+    "Name That Passing Satellite",
+    season.night_number(),
+    season.tonight.now,
+    season.score(),
+  )
+  panes(
+    () => main_pane(state),
+    () => {
       catalog.show(state)
       ui.label("")
       if state.phase() is :listening { selection(state) }
       catalog.describe_pick(state)
       if state.phase() is :listening {
         ui.spacer()
-        latest_verdicts(state.season.tonight)
+        latest_verdicts(season.tonight)
       }
-    })
-  })
+    },
+  )
 
+  line_of_keys(state, key_help(state.phase(), state.can_open_logbook()))
+}
+
+// The display has the same size as in play, or a trace would have other dots.
+fn logbook_layout(state: App, book: Logbook) {
+  title_bar("Logbook", book.page + 1, book.moment, state.season.score())
+  panes(() => logbook_view.display(book), () => logbook_view.sidebar(book))
+  line_of_keys(state, logbook_view.key_help)
+}
+
+fn title_bar(title: Str, night_number: Int, tick: Int, score: Int) {
+  ui.row(() => {
+    ui.label(" {title}", style: Style { bold: true, color: :cyan })
+    ui.spacer()
+    ui.label("Night {night_number} of {sky.nights.size}   ")
+    ui.label("{tick / ticks_per_second} s   ".pad_start(8))
+    ui.label("Score {score}".pad_end(13), style: Style { bold: true })
+  })
+}
+
+fn panes(left: fn(), sidebar: fn()) {
+  ui.row(height: :fill, gap: 1, () => {
+    ui.column(width: :fill, left)
+    ui.column(width: :fixed(sidebar_columns), sidebar)
+  })
+}
+
+fn line_of_keys(state: App, help: Str) {
   if state.is_asking_to_quit {
     ui.label(" {quit_question}", style: question_style)
   } else {
-    ui.label(" {key_help(state.phase())}", style: Style { dim: true })
+    ui.label(" {help}", style: Style { dim: true })
   }
-}
-
-fn title_bar(state: App) {
-  season = state.season
-  ui.row(() => {
-    ui.label(" Name That Passing Satellite", style: Style { bold: true, color: :cyan })
-    ui.spacer()
-    ui.label("Night {season.night_number()} of {sky.nights.size}   ")
-    ui.label("{season.tonight.now / ticks_per_second} s   ".pad_start(8))
-    ui.label("Score {season.score()}".pad_end(13), style: Style { bold: true })
-  })
 }
 
 // The display is covered in a pause, or a trace could be studied for free.

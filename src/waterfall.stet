@@ -166,6 +166,12 @@ pub fn draw(edit frame: Frame, tonight: Night, selected: Size?, likeness: Sketch
   draw_at(edit frame, tonight, tonight.now, tonight.open_by_frequency(), selected, likeness)
 }
 
+// A finished night's display at any moment, even one that its clock never reached.
+pub fn draw_past(edit frame: Frame, logged: Night, moment: Int, selected: Size, likeness: Sketch) {
+  on_air = logged.by_frequency(moment, trace => trace.signal.is_on_air(moment))
+  draw_at(edit frame, logged, moment, on_air, selected, likeness)
+}
+
 // The dots are those of that moment, but the colors go by the night's own clock. `lettered` is in
 // the order across the display.
 fn draw_at(

@@ -1,0 +1,126 @@
+// These tests use the logbook by its keys, and read the screen back.
+import ./testing/display { Display, Ink }
+import ./testing/game { Game }
+import ./testing/play
+import ./testing/screen { Screen, text_of }
+
+const escape = "\x1b"
+
+fn Game.shown(self) -> Screen { Screen.of(@state) }
+
+fn Game.keys_listed(self) -> Text { text_of(@shown().rows[23]) }
+
+fn Game.ignores(self, keys: Str) -> Bool {
+  var after = Game.of(@state)
+  after.press(keys)
+  after.state == @state and after.screen == @screen
+}
+
+// The highlighted letter and the highlighted line of the catalog, as in "B Juniper".
+fn Game.choice(self) -> Text {
+  shown = @shown()
+  letter = text_of(Display.of(shown).letters().filter(cell => cell.style.reverse))
+  picked = shown.rows.flat_map(row => row.last_items(35).filter(cell => cell.style.reverse))
+  "{letter} {text_of(picked[2..9])}"
+}
+
+// On night 1, A is Thimble, B is Juniper, C is Ground and D is Kestrel. This names A right at 27 s,
+// B wrong at 33 s and C right at 42 s, and lets D set.
+fn after_a_mixed_night() -> Game {
+  var game = Game.new(3)
+  game.press(" ")
+  for (second, keys) in [(27, "a2\r"), (33, "b0\r"), (42, "c0\r"), (88, "")] {
+    game.wait_until(second)
+    game.press(keys)
+  }
+
+  game
+}
+
+fn Game.name_each_trace_as_it_appears(edit self) {
+  @press(" ")
+  while @state.phase() is :listening {
+    if @state.selected() is some(trace) { @press("{@right_key(trace)}\r") } else { @wait(1) }
+  }
+}
+
+test "l does nothing before the first night, or from starting a night until it's over" {
+  var game = Game.new(3)
+  l = each("l", "L")
+  expect game.ignores(l) and not game.screen.contains("logbook")
+  while game.state.phase() is not :season_over {
+    // The first pause comes before the clock has moved.
+    for keys in [" ", " ", " .....", " ", " q", "w"] {
+      game.press(keys)
+      expect not game.screen.contains("logbook")
+      if keys != " q" { expect game.ignores(l) }
+    }
+
+    game.let_night_run()
+    expect game.keys_listed().contains("l logbook") and not game.ignores(l)
+    game.press(" ")
+    expect game.keys_listed().contains("l logbook") and not game.ignores(l)
+  }
+}
+
+test "it opens at the last moment of the first trace that wasn't named right, and stands still" {
+  var game = after_a_mixed_night()
+  expect game.screen.contains("Night 1: 2 of 4 right, 260 points")
+  game.press(each("l", "L"))
+  expect game.shown().title_bar() == "Logbook Night 1 of 5 67 s Score 260"
+  expect game.choice() == "B Juniper"
+  expect Display.of(game.shown()).dots().any(dot => dot.ink is :sketched)
+  expect game.screen.contains("2 Thimble   26-50   270-510 6.8-9.2")
+  before = copy game
+  game.wait(10)
+  expect game.state == before.state and game.screen == before.screen
+}
+
+test "after a night with every name right, it opens at A" {
+  var game = Game.new(3)
+  game.name_each_trace_as_it_appears()
+  expect game.shown().second() == 36
+  game.press("l")
+  expect game.shown().title_bar() == "Logbook Night 1 of 5 54 s Score 1200"
+  expect game.choice() == "A Thimble"
+}
+
+test "before the next night it shows the last one, and closing it leaves my pick as it was" {
+  var game = after_a_mixed_night()
+  game.press("l ")
+  expect game.screen.contains("Night 1: 2 of 4 right")
+  game.press(" 5L")
+  expect game.shown().title_bar() == "Logbook Night 1 of 5 67 s Score 260"
+  expect not game.screen.contains("Tin Owl")
+  game.press("q")
+  expect game.keys_listed() == "Press q again to quit" and game.screen.contains("Logbook")
+  game.press(escape)
+  expect game.screen.contains("Night 2: press Space to listen") and not game.state.has_started
+  expect game.keys_listed() == "Space listen   0-9 ↑↓ look up a name   l logbook   q quit"
+  expect game.screen.contains("Tin Owl should appear")
+  expect game.screen.contains("2 Thimble   28-44   320-480 7.2-8.8")
+}
+
+test "each of its four closing keys does nothing more" (seed: Int) {
+  for state in play.moments(seed).filter(state => state.can_open_logbook()) {
+    var game = Game.of(state)
+    for key in ["l", "L", escape, " "] {
+      game.press("l")
+      expect game.screen.contains("Logbook")
+      game.press(key)
+      expect game.state == state
+    }
+  }
+}
+
+test "a window that's too small covers the logbook and takes none of its keys" {
+  var game = after_a_mixed_night()
+  game.press("l")
+  before = copy game
+  game.session.resize(each((79, 24), (80, 23)))
+  game.press("a,1 ")
+  expect game.screen.contains("at least 80 by 24") and not game.screen.contains("Logbook")
+  game.session.resize((80, 24))
+  game.press("")
+  expect game.state == before.state and game.screen == before.screen
+}
