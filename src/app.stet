@@ -85,6 +85,10 @@ pub fn App.open_logbook(edit self) {
   if @can_open_logbook() { @logbook = Logbook.of(@season) }
 }
 
+pub fn App.browse(edit self, action: logbook.Action) {
+  if edit @logbook is some(book) { book.apply(action) }
+}
+
 pub fn App.close_logbook(edit self) { @logbook = none }
 
 // The trace that Enter would name.

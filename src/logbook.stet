@@ -3,7 +3,11 @@
 import ./night { Name, Night, Trace }
 import ./schedule { Prediction }
 import ./season { Season }
+import ./signal { ticks_per_second }
 import ./sketch { Sketch }
+import ./stepping { Direction, neighbor }
+
+const ticks_to_wind = 2 * ticks_per_second
 
 // `page` is the position of the night that's shown, and `moment` is a tick of that night.
 pub type Logbook {
@@ -13,6 +17,15 @@ pub type Logbook {
   pub readonly moment: Int,
   pub readonly picked: Name,
 }
+
+pub type Action =
+  | select(Size)
+  | move_selection(Direction)
+  | pick(Name)
+  | move_pick(Direction)
+  | wind(Direction)
+  | wind_to_call
+  | turn_page(Direction)
 
 // The trace that there's most to learn from.
 fn first_to_study(logged: Night) -> Size {
@@ -33,6 +46,33 @@ pub fn Logbook.of(game: Season) -> Logbook {
 pub fn Logbook.night(self) -> read Night { @nights[@page] }
 
 pub fn Logbook.trace(self) -> Trace { @night().traces[@selected] }
+
+fn Logbook.select(edit self, index: Size) {
+  trace = @night().traces.get(index) else return
+  (@selected, @moment, @picked) = (index, last_moment(trace), trace.source)
+}
+
+fn Logbook.turn_to(edit self, page: Int) {
+  selected = first_to_study(@nights.get(page) else return)
+  @page = page
+  @select(selected)
+}
+
+pub fn Logbook.apply(edit self, action: Action) {
+  match action {
+    :select(index) => @select(index)
+    :move_selection(direction) =>
+      @select((@selected + direction.step).floor_mod(@night().traces.size))
+    :pick(name) => if @night().names().has(name) { @picked = name }
+    :move_pick(direction) => @picked = neighbor(@night().names(), @picked, direction) else @picked
+    :wind(direction) => {
+      wanted = @moment + direction.step * ticks_to_wind
+      @moment = wanted.clamp(@trace().signal.rise, last_moment(@trace()))
+    }
+    :wind_to_call => if @trace().call is some(call) { (@moment, @picked) = (call.at, call.name) }
+    :turn_page(direction) => @turn_to(@page + direction.step)
+  }
+}
 
 // The fixes that a craft had when this night began.
 fn Logbook.fixes(self, craft: Size) -> Size {

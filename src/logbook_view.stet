@@ -5,8 +5,6 @@ import ./catalog
 import ./logbook { Logbook }
 import ./waterfall
 
-pub const key_help = "l close   q quit"
-
 pub fn display(book: Logbook) {
   ui.canvas((edit frame) => {
     waterfall.draw_past(edit frame, book.night(), book.moment, book.selected, book.likeness())

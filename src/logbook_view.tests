@@ -1,10 +1,14 @@
 // These tests use the logbook by its keys, and read the screen back.
-import ./testing/display { Display, Ink }
+import ./testing/display { Display, Dot, Ink }
 import ./testing/game { Game }
 import ./testing/play
 import ./testing/screen { Screen, text_of }
 
 const escape = "\x1b"
+const up = "\x1b[A"
+const down = "\x1b[B"
+const right = "\x1b[C"
+const left = "\x1b[D"
 
 fn Game.shown(self) -> Screen { Screen.of(@state) }
 
@@ -91,7 +95,7 @@ test "before the next night it shows the last one, and closing it leaves my pick
   expect game.screen.contains("Night 1: 2 of 4 right")
   game.press(" 5L")
   expect game.shown().title_bar() == "Logbook Night 1 of 5 67 s Score 260"
-  expect not game.screen.contains("Tin Owl")
+  expect not game.screen.contains("Tin Owl") and game.ignores("]")
   game.press("q")
   expect game.keys_listed() == "Press q again to quit" and game.screen.contains("Logbook")
   game.press(escape)
@@ -123,4 +127,100 @@ test "a window that's too small covers the logbook and takes none of its keys" {
   game.session.resize((80, 24))
   game.press("")
   expect game.state == before.state and game.screen == before.screen
+}
+
+fn Game.selected_dots(self) -> List<Dot> {
+  Display.of(@shown()).dots().filter(dot => dot.ink is :selected)
+}
+
+test "Enter winds to my name and picks it, and a comma winds back as far as the trace goes" {
+  var heard = Game.new(3)
+  heard.press(" ")
+  heard.wait_until(33)
+  heard.press("b")
+
+  var game = after_a_mixed_night()
+  game.press("l\r")
+  expect game.shown().second() == 33 and game.choice() == "B Ground"
+  expect game.selected_dots() == heard.selected_dots() and not heard.selected_dots().is_empty()
+  for second in [31, 30, 30] {
+    game.press(",")
+    expect game.shown().second() == second and game.choice() == "B Ground"
+  }
+
+  game.press("4")
+  expect game.shown().second() == 30 and game.choice() == "B Juniper"
+  game.press("\r")
+  expect game.shown().title_bar() == "Logbook Night 1 of 5 33 s Score 260"
+  expect game.choice() == "B Ground"
+}
+
+test "each key selects, picks or winds as the line of keys says" {
+  var game = after_a_mixed_night()
+  game.press("l")
+  expect game.keys_listed()
+    == "a-k ←→ trace  0-9 ↑↓ name  , . wind  Enter as named  [ ] night  l close  q quit"
+  for (keys, choice, second) in [
+    (left, "A Thimble", 54),
+    (left, "D Kestrel", 87),
+    (right, "A Thimble", 54),
+    (right, "B Juniper", 67),
+    ("C", "C Ground", 79),
+    (",,", "C Ground", 75),
+    (down, "C Kestrel", 75),
+    (up, "C Ground", 75),
+    (up, "C Juniper", 75),
+    ("3", "C Moth", 75),
+    (".", "C Moth", 77),
+    ("\r", "C Ground", 42),
+    ("1.", "C Kestrel", 44),
+    ("c", "C Ground", 79),
+  ] {
+    game.press(keys)
+    expect game.choice() == choice and game.shown().second() == second
+  }
+}
+
+test "a key that has nowhere to go does nothing" {
+  var game = after_a_mixed_night()
+  game.press("l{left}{left}{each("", "3")}")
+  expect game.shown().second() == 87
+  for key in ["\r", ".", "e", "5", "[", "]"] { expect game.ignores(key) }
+}
+
+test "a trace goes on past the end of a night that ended early" {
+  var idle = Game.new(3)
+  idle.press(" ")
+  idle.wait_until(87)
+  idle.wait(1)
+  idle.press("d")
+
+  var game = Game.new(3)
+  game.name_each_trace_as_it_appears()
+  game.press("ld")
+  expect game.shown().second() == 87
+  expect game.selected_dots() == idle.selected_dots() and not idle.selected_dots().is_empty()
+}
+
+fn after_four_idle_nights_more() -> Game {
+  var game = after_a_mixed_night()
+  game.press(" ")
+  game.let_season_run()
+  game
+}
+
+test "the last screen keeps all that it had, and the brackets go through all five nights" {
+  var game = after_four_idle_nights_more()
+  expect game.screen.contains("Wren kept silent") and game.screen.count("set without a name") == 11
+  expect game.screen.contains("The season: 2 of 39 right, 260 points")
+  expect game.screen.contains("Your rank: Static Collector") and game.screen.contains("--seed 3")
+  game.press("l")
+  expect game.screen.contains("Night 5 of 5") and game.choice() == "A Halcyon"
+  expect game.ignores("]")
+  latest = copy game.screen
+  game.press("[[[[")
+  expect game.shown().title_bar() == "Logbook Night 1 of 5 67 s Score 260"
+  expect game.choice() == "B Juniper" and game.ignores("[")
+  game.press("]]]]")
+  expect game.screen == latest
 }

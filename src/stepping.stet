@@ -1,6 +1,9 @@
 // Stepping through a list with a pair of keys.
 
-pub type Direction = back | forward
+pub table Direction | step: Int {
+  back              | -1
+  forward           | 1
+}
 
 // The item next to `current`, going round at the ends.
 pub fn neighbor<T: Equal + Copy>(items: [T], current: T?, direction: Direction) -> T? {

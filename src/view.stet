@@ -66,10 +66,37 @@ fn handle_input(edit state: App) {
   if state.logbook is none { handle_game_keys(edit state) } else { handle_logbook_keys(edit state) }
 }
 
-fn is_l_pressed() -> Bool { ui.is_pressed(:char('l')) or ui.is_pressed(:char('L')) }
+fn is_letter_pressed(capital: Char) -> Bool {
+  ui.is_pressed(:char(capital.lower_ascii())) or ui.is_pressed(:char(capital))
+}
+
+fn pressed_action(book: Logbook) -> logbook.Action? {
+  for trace in 0..book.night().traces.size {
+    if is_letter_pressed(waterfall.letter(trace)) { return :select(trace) }
+  }
+
+  for name in book.night().names() {
+    if ui.is_pressed(:char(catalog.key_of(name))) { return :pick(name) }
+  }
+
+  if ui.is_pressed(:left) { return :move_selection(:back) }
+  if ui.is_pressed(:right) { return :move_selection(:forward) }
+  if ui.is_pressed(:up) { return :move_pick(:back) }
+  if ui.is_pressed(:down) { return :move_pick(:forward) }
+  if ui.is_pressed(:char(',')) { return :wind(:back) }
+  if ui.is_pressed(:char('.')) { return :wind(:forward) }
+  if ui.is_pressed(:enter) { return :wind_to_call }
+  if ui.is_pressed(:char('[')) { return :turn_page(:back) }
+  if ui.is_pressed(:char(']')) { return :turn_page(:forward) }
+  none
+}
 
 fn handle_logbook_keys(edit state: App) {
-  if is_l_pressed() or ui.is_pressed(:escape) or ui.is_pressed(:char(' ')) { state.close_logbook() }
+  if is_letter_pressed('L') or ui.is_pressed(:escape) or ui.is_pressed(:char(' ')) {
+    state.close_logbook()
+  } else if pressed_action(state.logbook else return) is some(action) {
+    state.browse(action)
+  }
 }
 
 fn handle_game_keys(edit state: App) {
@@ -81,10 +108,7 @@ fn handle_game_keys(edit state: App) {
     }
 
     for trace in 0..state.season.tonight.traces.size {
-      letter = waterfall.letter(trace)
-      if ui.is_pressed(:char(letter.lower_ascii())) or ui.is_pressed(:char(letter)) {
-        state.select(trace)
-      }
+      if is_letter_pressed(waterfall.letter(trace)) { state.select(trace) }
     }
 
     if ui.is_pressed(:left) { state.move_selection(:back) }
@@ -99,7 +123,7 @@ fn handle_game_keys(edit state: App) {
   if ui.is_pressed(:up) { state.move_pick(:back) }
   if ui.is_pressed(:down) { state.move_pick(:forward) }
   if ui.is_pressed(:char(' ')) { state.proceed() }
-  if is_l_pressed() { state.open_logbook() }
+  if is_letter_pressed('L') { state.open_logbook() }
 }
 
 table key_help(phase: app.Phase, can_open_logbook: Bool) -> Str {
@@ -109,6 +133,9 @@ table key_help(phase: app.Phase, can_open_logbook: Bool) -> Str {
   :night_over  | _     => "Space next night   l logbook   q quit"
   :season_over | _     => "l logbook   q quit"
 }
+
+const logbook_key_help =
+  "a-k ←→ trace  0-9 ↑↓ name  , . wind  Enter as named  [ ] night  l close  q quit"
 
 // The question comes first, since the window may have room for nothing else.
 fn too_small(state: App) {
@@ -146,7 +173,7 @@ fn layout(state: App) {
 fn logbook_layout(state: App, book: Logbook) {
   title_bar("Logbook", book.page + 1, book.moment, state.season.score())
   panes(() => logbook_view.display(book), () => logbook_view.sidebar(book))
-  line_of_keys(state, logbook_view.key_help)
+  line_of_keys(state, logbook_key_help)
 }
 
 fn title_bar(title: Str, night_number: Int, tick: Int, score: Int) {
