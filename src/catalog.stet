@@ -5,7 +5,7 @@ import ./app { App }
 import ./estimate { Range }
 import ./night { Name, Night }
 import ./schedule { Prediction }
-import ./signal
+import ./signal { Motion }
 
 pub fn key_of(name: Name) -> Char {
   match name {
@@ -28,6 +28,10 @@ fn tenths(value: Int) -> Text {
   if value == 100 { "10" } else { "{value / 10}.{value % 10}" }
 }
 
+fn columns(closest: Str, height: Str, tumble: Str) -> Text {
+  "{closest.pad_start(7)} {height.pad_start(9)} {tumble.pad_start(7)}"
+}
+
 pub fn features(line: Prediction) -> Text {
   tumble = if line.tumble is some(range) {
     "{tenths(range.low)}-{tenths(range.high)}"
@@ -35,7 +39,12 @@ pub fn features(line: Prediction) -> Text {
     "steady"
   }
 
-  "{span(line.closest).pad_start(7)} {span(line.height).pad_start(9)} {tumble.pad_start(7)}"
+  columns(span(line.closest), span(line.height), tumble)
+}
+
+pub fn true_features(motion: Motion) -> Text {
+  tumble = if motion.tumble is some(period) { "{tenths(period)} s" } else { "steady" }
+  columns("{motion.closest} s", "{motion.height} km", tumble)
 }
 
 // A craft is dimmed once its trace has been named or has set, since the player is told it then.

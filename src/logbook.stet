@@ -3,7 +3,7 @@
 import ./night { Name, Night, Trace }
 import ./schedule { Prediction }
 import ./season { Season }
-import ./signal { ticks_per_second }
+import ./signal { Motion, ticks_per_second }
 import ./sketch { Sketch }
 import ./stepping { Direction, neighbor }
 
@@ -12,6 +12,7 @@ const ticks_to_wind = 2 * ticks_per_second
 // `page` is the position of the night that's shown, and `moment` is a tick of that night.
 pub type Logbook {
   pub readonly nights: List<Night>,
+  pub readonly is_season_over: Bool,
   pub readonly page: Size,
   pub readonly selected: Size,
   pub readonly moment: Int,
@@ -40,7 +41,14 @@ pub fn Logbook.of(game: Season) -> Logbook {
   page = nights.size - 1
   selected = first_to_study(nights[page])
   trace = nights[page].traces[selected]
-  Logbook { nights, page, selected, moment: last_moment(trace), picked: trace.source }
+  Logbook {
+    nights,
+    is_season_over: game.is_over(),
+    page,
+    selected,
+    moment: last_moment(trace),
+    picked: trace.source,
+  }
 }
 
 pub fn Logbook.night(self) -> read Night { @nights[@page] }
@@ -89,3 +97,16 @@ pub fn Logbook.picked_prediction(self) -> Prediction? {
 }
 
 pub fn Logbook.likeness(self) -> Sketch { sketch.beside(@trace().signal, @picked_prediction()) }
+
+// The ranges that the selected trace's name left its craft with, if that was right.
+pub fn Logbook.tightened(self) -> Prediction? {
+  :craft(craft) = @trace().source else return none
+  if not @trace().is_named_right() { return none }
+  @night().schedule.passes[craft].prediction(@fixes(craft) + 1)
+}
+
+// The selected craft's real motion. A craft keeps its height and tumble all season, so fixes would
+// be worthless if this were told sooner.
+pub fn Logbook.truth(self) -> Motion? {
+  if @is_season_over { @trace().signal.motion } else { none }
+}

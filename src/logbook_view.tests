@@ -224,3 +224,51 @@ test "the last screen keeps all that it had, and the brackets go through all fiv
   game.press("]]]]")
   expect game.screen == latest
 }
+
+// The sidebar's lines below the catalog, with one space between words.
+fn notes(shown: Screen) -> List<Text> {
+  shown.below_catalog().map(line => line.words().list().join(" "))
+}
+
+test "the sidebar tells the selected trace's story, and which craft kept silent" {
+  var game = after_a_mixed_night()
+  game.press("l")
+  expect notes(game.shown()).first_items(2)
+    == ["B Juniper -300: you said Ground", "Appeared at 30 s, named at 33 s"]
+  game.press(left)
+  expect notes(game.shown()) == [
+    "A Thimble right, +280",
+    "Appeared at 17 s, named at 27 s",
+    "Tightened 30-46 320-480 7.2-8.8",
+    "Thimble should appear at 6-32 s",
+    "Low: runs straight, bends sharply",
+    "Fades about every 8.0 s",
+    "Moth kept silent",
+  ]
+  game.press(left)
+  expect notes(game.shown()).first_items(2) == ["D Kestrel set without a name", "Appeared at 36 s"]
+}
+
+test "each night has the ranges that it began with, and those that its name left" {
+  var game = Game.new(3)
+  game.name_each_trace_as_it_appears()
+  game.press(" ")
+  game.name_each_trace_as_it_appears()
+  game.press("l")
+  expect game.screen.contains("Night 2 of 5") and game.choice() == "A Thimble"
+  expect game.screen.contains("2 Thimble   28-44   320-480 7.2-8.8")
+  expect game.screen.contains("Tightened   32-42   350-450 7.5-8.5")
+  game.press("[")
+  expect game.screen.contains("2 Thimble   26-50   270-510 6.8-9.2")
+  expect game.screen.contains("Tightened   30-46   320-480 7.2-8.8")
+}
+
+test "once the season is over, it gives the selected craft's truth, whatever is picked" {
+  var game = after_four_idle_nights_more()
+  game.press("l[[[[{each("", "1", "0")}")
+  expect notes(game.shown()).has("Truth 49 s 450 km steady")
+  game.press("a")
+  expect notes(game.shown()).has("Truth 36 s 400 km 8.0 s")
+  game.press("c2")
+  expect not game.screen.contains("Truth")
+}

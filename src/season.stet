@@ -105,6 +105,8 @@ pub fn Season.begin_next_night(edit self) {
   @past.push(replace(edit @tonight, @to_come.remove(0)))
 }
 
+pub fn Season.is_over(self) -> Bool { @tonight.is_over() and @to_come.is_empty() }
+
 pub fn Season.finished_nights(self) -> List<Night> {
   if @tonight.is_over() { @past + [@tonight] } else { @past }
 }
