@@ -60,8 +60,9 @@ None.
   sets and picks its right name. Winding stays within that trace's time on the air.
 - The logbook's catalog is as it stood when that night began, with nothing dimmed, and its sketches
   and descriptions use those ranges. Its title bar has the present score.
-- In the logbook every trace but the selected one has its verdict's color at every moment, and so
-  lies under the sketch, as a settled trace does in play. All that are on the air have their letters.
+- In the logbook every trace but the selected one has its verdict's color, and all that are on the
+  air have their letters. Traces and the sketch hide each other just as they did at that moment in
+  play. A cell that shows two traces takes the right one's color, or else the wrong one's.
 - The logbook's sidebar gives the selected trace's verdict, when it appeared and was named, the ranges
   that a right name tightened its craft to, and the craft that kept silent. It adds the true pass
   time, height and fade once the season is over. Times are rounded down to seconds, as the clock is.

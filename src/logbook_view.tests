@@ -272,3 +272,37 @@ test "once the season is over, it gives the selected craft's truth, whatever is 
   game.press("c2")
   expect not game.screen.contains("Truth")
 }
+
+// Finds that moment of a trace by the keys, which reach two ticks in every four.
+fn Game.look_up(edit self, page: Size, trace: Size, tick: Int) -> Bool {
+  for first_keys in ["", ",".repeat(30)] {
+    @press("{"[".repeat(4)}{"]".repeat(page)}{waterfall.letter(trace)}{first_keys}")
+    distance = tick - (@state.logbook?.moment else panic("the logbook is open"))
+    if distance % 4 == 0 {
+      @press((if distance < 0 { "," } else { "." }).repeat(distance.abs() / 4))
+      return true
+    }
+  }
+
+  false
+}
+
+test "the whole display has the dots that it had in play, with that trace and its name chosen" (
+  seed: Int,
+) {
+  set_time_limit(120s)
+  size = each((80, 24), (131, 41))
+  moments = play.moments(seed)
+  var game = Game.of(moments[moments.size - 1])
+  game.press("l")
+  for state in moments.filter(state => state.phase() is :listening) {
+    trace = state.selected() else continue
+    if not game.look_up(state.season.past.size, trace, state.season.tonight.now) { continue }
+    var heard = Game.of(state)
+    heard.press("{heard.right_key(trace)}")
+    (then, now) =
+      (Display.of(Screen.of(heard.state, size)), Display.of(Screen.of(game.state, size)))
+    expect now.dots().map(dot => (dot.age, dot.x)) == then.dots().map(dot => (dot.age, dot.x))
+    expect now.time_scale() == then.time_scale() and now.pass_bar() == then.pass_bar()
+  }
+}

@@ -29,7 +29,8 @@ table Layer | shades: [u8; 3] | is_dim: Bool {
   selected  | [178, 220, 229] | false
 }
 
-data Cell { dots: u32 = 0, layer: Layer = :noise, strength: F64 = 0.0 }
+// `ink` is the layer whose color it has. That's its own, but for a verdict's color in the logbook.
+data Cell { dots: u32 = 0, layer: Layer = :noise, ink: Layer = :noise, strength: F64 = 0.0 }
 
 type Plot { columns: Size, rows: Size, now: Int, cells: List<Cell> }
 
@@ -47,11 +48,12 @@ fn Plot.dot_at(self, khz: F64) -> Int {
   (khz / band_khz * F64(width)).floor().to_int_clamped(0, width - 1)
 }
 
-fn Plot.mark(edit self, x: Int, tick: Int, layer: Layer, strength: F64) {
+fn Plot.mark(edit self, x: Int, tick: Int, layer: Layer, ink: Layer, strength: F64) {
   y = @now - tick
   edit cell = @cells[y / dots_down * @columns + x / dots_across]
   if Int(layer) < Int(cell.layer) { return }
-  if layer != cell.layer { cell = Cell { layer } }
+  if layer != cell.layer { cell = Cell { layer, ink } }
+  if Int(ink) > Int(cell.ink) { cell.ink = ink }
   cell.dots |= dot_bits[y % dots_down][x % dots_across]
   cell.strength = max(cell.strength, strength)
 }
@@ -61,25 +63,25 @@ fn Plot.add_noise(edit self) {
   for tick in @oldest()..=@now {
     var rng = random.new(tick)
     for _ in 0..rng.below(3) {
-      @mark(@dot_at(rng.float() * band_khz), tick, :noise, rng.float())
+      @mark(@dot_at(rng.float() * band_khz), tick, :noise, :noise, rng.float())
     }
   }
 }
 
-fn Plot.add_signal(edit self, heard: Signal, layer: Layer) {
+fn Plot.add_signal(edit self, heard: Signal, layer: Layer, ink: Layer) {
   for tick in @oldest()..=@now {
     strength = heard.strength_at(tick) else continue
 
     // A fast slide crosses several dots in one tick.
     from = @dot_at(heard.khz_at(F64(tick) + 0.5))
     to = @dot_at(heard.khz_at(F64(tick) - 0.5))
-    for x in from..max(to, from + 1) { @mark(x, tick, layer, strength) }
+    for x in from..max(to, from + 1) { @mark(x, tick, layer, ink, strength) }
   }
 }
 
 fn Cell.style(self) -> Style {
-  shade = @layer.shades[(@strength * 3.0).floor().to_int_clamped(0, 2)]
-  Style { ..backdrop, color: :numbered(shade), dim: @layer.is_dim, bold: @layer is :selected }
+  shade = @ink.shades[(@strength * 3.0).floor().to_int_clamped(0, 2)]
+  Style { ..backdrop, color: :numbered(shade), dim: @ink.is_dim, bold: @ink is :selected }
 }
 
 fn Cell.glyph(self) -> Char {
@@ -172,8 +174,8 @@ pub fn draw_past(edit frame: Frame, logged: Night, moment: Int, selected: Size, 
   draw_at(edit frame, logged, moment, on_air, selected, likeness)
 }
 
-// The dots are those of that moment, but the colors go by the night's own clock. `lettered` is in
-// the order across the display.
+// The dots, and which of them hide others, are as they were at that moment. Only the colors go by
+// the night's own clock. `lettered` is in the order across the display.
 fn draw_at(
   edit frame: Frame,
   tonight: Night,
@@ -187,10 +189,11 @@ fn draw_at(
   var plot = Plot.new(frame.columns - gutter_columns, frame.rows - 2, moment)
   plot.add_noise()
   for index, trace in tonight.traces {
-    plot.add_signal(trace.signal, layer_of(trace, tonight.now, selected == index))
+    layer = layer_of(trace.as_of(moment), moment, selected == index)
+    plot.add_signal(trace.signal, layer, ink: layer_of(trace, tonight.now, selected == index))
   }
 
-  if likeness is some(shown) { plot.add_signal(shown.signal, :sketched) }
+  if likeness is some(shown) { plot.add_signal(shown.signal, :sketched, :sketched) }
 
   for row in 0..frame.rows { frame.put(0, row, " ".repeat(frame.columns), backdrop) }
   for at, cell in plot.cells {

@@ -1,5 +1,7 @@
 // These tests read the dots back from what's drawn.
 import ./app { App }
+import ./logbook { Logbook }
+import ./night { Name }
 import ./schedule { Pass }
 import ./season { Season }
 import ./testing/display { Display, Dot, Ink }
@@ -177,8 +179,8 @@ fn model_ink(state: App, index: Size) -> Ink {
 }
 
 // The middle of the picked craft's ranges, as the catalog shows them on the same screen.
-fn sketched_orbit(state: App, whole: Screen) -> Orbit? {
-  some(:craft(craft)) = state.picked else return none
+fn sketched_orbit(picked: Name?, whole: Screen) -> Orbit? {
+  some(:craft(craft)) = picked else return none
   line = whole.prediction(craft)
   Orbit {
     closest: (line.closest.low + line.closest.high) / 2,
@@ -187,18 +189,24 @@ fn sketched_orbit(state: App, whole: Screen) -> Orbit? {
   }
 }
 
+fn true_orbit(trace: Trace, tonight: Night) -> Orbit? {
+  if trace.source is :craft(craft) { Orbit.of(tonight.schedule.passes[craft]) } else { none }
+}
+
 fn model_picture(state: App, whole: Screen) -> List<Dot> {
   (shown, tonight) = (Display.of(whole), state.season.tonight)
   var dots = List<Dot>()
   for index, trace in tonight.traces {
-    orbit: Orbit? = match trace.source {
-      :craft(craft) => Orbit.of(tonight.schedule.passes[craft])
-      :ground => none
-    }
-
+    orbit = true_orbit(trace, tonight)
     dots += model_dots(shown, tonight.now, trace.signal, orbit, model_ink(state, index))
     if state.selected() == index and state.picked is not none {
-      dots += model_dots(shown, tonight.now, trace.signal, sketched_orbit(state, whole), :sketched)
+      dots += model_dots(
+        shown,
+        tonight.now,
+        trace.signal,
+        sketched_orbit(state.picked, whole),
+        :sketched,
+      )
     }
   }
 
@@ -344,6 +352,72 @@ test "the letters are in the order of their traces, and the arrows follow them" 
       expect moved.selected() == right
       moved.move_selection(:back)
       expect moved.selected() == left
+    }
+  }
+}
+
+fn logged_ink(book: Logbook, index: Size) -> Ink {
+  if index == book.selected { return :selected }
+  trace = book.night().traces[index]
+  call = trace.call else return :missed
+  if call.name == trace.source { :right } else { :wrong }
+}
+
+// Each dot comes with the ink that it had in play, which decides what it hides.
+fn logged_dots(book: Logbook, whole: Screen) -> List<(Dot, Ink)> {
+  shown = Display.of(whole)
+  sketched = sketched_orbit(book.picked, whole)
+  var dots = model_dots(shown, book.moment, book.trace().signal, sketched, :sketched)
+    .map(dot => (dot, dot.ink))
+  for index, trace in book.night().traces {
+    ink = logged_ink(book, index)
+    was_open = index != book.selected and book.moment < (trace.call?.at else trace.signal.set)
+    for dot in model_dots(shown, book.moment, trace.signal, true_orbit(trace, book.night()), ink) {
+      dots.push((dot, if was_open { Ink.open } else { ink }))
+    }
+  }
+
+  dots
+}
+
+test "the logbook draws every trace and the sketch, dot for dot and in the verdicts' colors" (
+  seed: Int,
+  window: Window,
+) {
+  for state in play.logbook_moments(seed) {
+    whole = Screen.of(state, window.size)
+    book = state.logbook else panic("the logbook is open")
+    var expected = List<Dot>()
+    for _, cell in logged_dots(book, whole).group_by(((dot, _)) => (dot.age / 4, dot.x / 2)) {
+      top = cell.map(((_, then)) => Int(then)).max()
+      seen = cell.filter(((_, then)) => Int(then) == top).map(((dot, _)) => dot)
+      ink = seen.max_by(dot => Int(dot.ink))?.ink else panic("a cell has a dot")
+      expected += seen.map(dot => Dot { ..dot, ink })
+    }
+
+    expected.sort_by(dot => (dot.age, dot.x))
+    expected.dedup()
+    expect Display.of(whole).dots().filter(dot => dot.ink is not :noise) == expected
+    expect Display.of(whole).ticks_shown() == (window.size.1 - 4) * 4
+  }
+}
+
+test "in the logbook, every trace that's on the air has its letter above it, in its color" (
+  seed: Int,
+  window: Window,
+) {
+  for state in play.logbook_moments(seed) {
+    shown = Display.of(Screen.of(state, window.size))
+    book = state.logbook else panic("the logbook is open")
+    letters = shown.letters()
+    for index, trace in book.night().traces {
+      found = letters.find_where(cell => cell.char == "ABCDEFGHIJK".char_list()[index])
+      expect (found is not none) == (trace.signal.rise <= book.moment < trace.signal.set)
+      column = found else continue
+      above = dot_at(shown, trace.signal.khz_at(F64(book.moment))) / 2
+      expect letters[min(column, above)..=max(column, above)].all(cell => cell.char != ' ')
+      expect letters[column].style.color == :numbered(logged_ink(book, index).colors[2])
+      expect letters[column].style.reverse == (index == book.selected)
     }
   }
 }

@@ -1,6 +1,8 @@
 // Plays a season carelessly, to give the tests of the screen every kind of state to look at.
 import random { Rng }
 import ../app { App }
+import ../logbook { Action }
+import ../stepping { Direction }
 
 // Now and then names a trace, more often right than wrong. Some traces set without a name.
 fn act(edit state: App, edit rng: Rng) {
@@ -33,6 +35,34 @@ pub fn moments(seed: Int) -> List<App> {
 
 pub fn listening_moments(seed: Int) -> List<App> {
   moments(seed).filter(state => state.phase() is :listening)
+}
+
+fn random_action(edit rng: Rng) -> Action {
+  direction = Direction.all[rng.below(2)]
+  match rng.below(12) {
+    0 => :select(rng.below(11))
+    1 => :move_selection(direction)
+    2 => :pick(:craft(rng.below(9)))
+    3 => :move_pick(direction)
+    4 => :wind_to_call
+    5 => :turn_page(direction)
+    else => :wind(direction)
+  }
+}
+
+// A few looks in the logbook, from each screen that offers it.
+pub fn logbook_moments(seed: Int) -> List<App> {
+  var rng = random.new(seed), found = List<App>()
+  for state in moments(seed).filter(state => state.can_open_logbook()) {
+    var reading = copy state
+    reading.open_logbook()
+    for _ in 0..3 {
+      found.push(reading)
+      for _ in 0..8 { reading.browse(random_action(edit rng)) }
+    }
+  }
+
+  found
 }
 
 // Without these states, the tests that use them would pass and show nothing.
