@@ -1,8 +1,10 @@
 // These tests use the logbook by its keys, and read the screen back.
 import ./testing/display { Display, Dot, Ink }
 import ./testing/game { Game }
+import ./testing/orbit { Orbit }
 import ./testing/play
 import ./testing/screen { Screen, text_of }
+import ./testing/verdicts { points_of, title_of, verdict_of }
 
 const escape = "\x1b"
 const up = "\x1b[A"
@@ -304,5 +306,91 @@ test "the whole display has the dots that it had in play, with that trace and it
       (Display.of(Screen.of(heard.state, size)), Display.of(Screen.of(game.state, size)))
     expect now.dots().map(dot => (dot.age, dot.x)) == then.dots().map(dot => (dot.age, dot.x))
     expect now.time_scale() == then.time_scale() and now.pass_bar() == then.pass_bar()
+  }
+}
+
+test "a night's catalog is the one that was shown before it, and its fixes the ones shown after" (
+  seed: Int,
+) {
+  moments = play.moments(seed)
+  openings = moments.filter(state => not state.has_started).map(state => Screen.of(state))
+  closings = moments.filter(state => state.season.tonight.is_over()).map(state => Screen.of(state))
+  for state in play.logbook_moments(seed) {
+    book = state.logbook else panic("the logbook is open")
+    shown = Screen.of(state)
+    for position, name in book.night().names() {
+      row = shown.catalog_row(position)
+      expect text_of(row) == text_of(openings[book.page].catalog_row(position))
+      expect row.all(
+        cell => cell.char == ' ' or cell.style == Style { reverse: book.picked == name }
+      )
+    }
+
+    tightened = notes(shown).first_where(line => line.starts_with("Tightened "))
+    expect tightened.map(line => screen.parse_prediction(line)) == match book.trace().source {
+      :craft(craft) if points_of(book.trace()) > 0 => some(closings[book.page].prediction(craft))
+      else => none
+    }
+
+    // The page before the night describes a pick from the ranges of that time.
+    var opening = Game.of(moments.filter(each => not each.has_started)[book.page])
+    opening.press("{catalog.key_of(book.picked)}")
+    expect notes(shown).join("\n").contains(notes(opening.shown()).join("\n"))
+  }
+}
+
+fn truth_of(orbit: Orbit) -> Text {
+  fade = orbit.tumble.map(tenths => "{(F64(tenths) / 10.0).to_fixed(1)} s") else "steady"
+  "Truth {orbit.closest} s {orbit.height} km {fade}"
+}
+
+test "every page tells of a finished night, in full, and keeps the truth until the end" (
+  seed: Int,
+) {
+  for state in play.logbook_moments(seed) {
+    book = state.logbook else panic("the logbook is open")
+    nights = state.season.past + [state.season.tonight]
+    logged = nights[book.page]
+    trace = logged.traces[book.selected]
+    shown = Screen.of(state)
+    lines = notes(shown)
+    score = nights.sum(played => played.traces.sum(points_of))
+    expect logged.is_over() and shown.rows.all(row => not text_of(row).contains("…"))
+    expect shown.title_bar()
+      == "Logbook Night {book.page + 1} of 5 {book.moment / 2} s Score {score}"
+    expect shown.below_catalog()[0] == verdict_of(book.selected, logged)
+    named = trace.call.map(call => ", named at {call.at / 2} s") else ""
+    expect lines[1] == "Appeared at {trace.signal.rise / 2} s{named}"
+
+    heard = logged.traces.map(other => title_of(other.source, logged))
+    silent = logged.schedule.passes.filter(pass => not heard.has(pass.craft.name))
+    expect lines.last() == "{silent[0].craft.name} kept silent"
+
+    expect lines.first_where(line => line.starts_with("Truth")) == match trace.source {
+      :craft(craft) if state.phase() is :season_over =>
+        some(truth_of(Orbit.of(logged.schedule.passes[craft])))
+      else => none
+    }
+  }
+}
+
+type Choices = List<u8> where it.size <= 30
+
+test "whatever is pressed in the logbook, and however long it's open, the game stays as it was" (
+  seed: Int,
+  choices: Choices,
+) {
+  set_time_limit(120s)
+  keys = ["a", "D", "k", "0", "2", "9", "\r", ",", ".", "[", "]", up, down, left, right, "qw"]
+  for state in play.moments(seed).filter(state => state.can_open_logbook()) {
+    var game = Game.of(state)
+    game.press("l")
+    for choice in choices {
+      game.press(keys[choice % keys.size])
+      game.wait(choice % 2)
+    }
+
+    game.press(" ")
+    expect game.state == state
   }
 }

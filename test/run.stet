@@ -32,6 +32,12 @@ fn main() {
   wait_for(terminal, edit screen, "Trace A")
   terminal.add("2\r".bytes)
   wait_for(terminal, edit screen, "2 Thimble   30-46   320-480 7.2-8.8")
+  terminal.add(".".repeat(40).bytes)
+  wait_for(terminal, edit screen, "Moth kept silent")
+  terminal.add("l".bytes)
+  wait_for(terminal, edit screen, "Appeared at 30 s")
+  terminal.add("\x1b".bytes)
+  wait_for(terminal, edit screen, "Night 1: 1 of 4 right")
   terminal.add("qq".bytes)
 
   // Read to the end, since it can't end while the terminal's buffer is full.
