@@ -20,6 +20,15 @@ pub type App {
   pub readonly logbook: Logbook? = none,
 }
   claim every method { @season.follows(old @season) }
+  // Only Space starts a night, and until then no name is given.
+  claim every method except [proceed] { @has_started == old @has_started }
+  claim @has_started or (@is_paused and @season.tonight.is_unplayed())
+  // The logbook is never open during a night, and holds just the nights that are over.
+  claim if @logbook is some(book) {
+    (@season.tonight.is_over() or not @has_started)
+      and book.nights == @season.finished_nights()
+      and book.is_season_over == @season.is_over()
+  }
   // Points and fixes come only from committing a name.
   claim every method except [commit] {
     @season.earned() == (old @season).earned() and @season.fixes == old @season.fixes
@@ -51,6 +60,8 @@ pub fn App.phase(self) -> Phase {
 
 // Starts, pauses or resumes the night, or moves on to the next one.
 pub fn App.proceed(edit self) {
+  proved require @logbook is none
+
   claim if not (old @season.tonight).is_over() {
     self == App { ..old self, has_started: true, is_paused: not old @is_paused }
   }
@@ -208,4 +219,12 @@ pub fn App.commit(edit self) {
   (some(trace), some(name)) = (@selected(), @picked) else return
   @season.commit(trace, name)
   (@chosen, @picked) = (@open_traces().first(), none)
+}
+
+// The harm to rule out: the logbook tells a craft's real numbers while a trace is yet to be named.
+pub proof fn truth_waits_for_the_end(state: App, book: Logbook) {
+  require state.logbook == book and book.truth() is not none
+
+  claim state.season.to_come.is_empty()
+  claim every trace in state.season.tonight.traces { trace.is_settled(state.season.tonight.now) }
 }

@@ -3,7 +3,7 @@
 import ./night { Name, Night, Trace }
 import ./schedule { Prediction }
 import ./season { Season }
-import ./signal { Motion, ticks_per_second }
+import ./signal { Motion, Signal, ticks_per_second }
 import ./sketch { Sketch }
 import ./stepping { Direction, neighbor }
 
@@ -18,6 +18,14 @@ pub type Logbook {
   pub readonly moment: Int,
   pub readonly picked: Name,
 }
+  claim every logged in @nights { logged.is_over() }
+  // The selected trace is on the air at the moment that's shown.
+  claim @page < @nights.size
+    and @selected < @nights[@page].traces.size
+    and @nights[@page].traces[@selected].signal.is_on_air(@moment)
+  claim every method {
+    @nights == old @nights and @is_season_over == old @is_season_over
+  }
 
 pub type Action =
   | select(Size)
@@ -35,8 +43,26 @@ fn first_to_study(logged: Night) -> Size {
 
 fn last_moment(trace: Trace) -> Int { trace.signal.set - 1 }
 
+// The selected trace is about to set, and has its right name picked.
+spec fn Logbook.is_fresh(self) -> Bool {
+  @moment == @trace().signal.set - 1 and @picked == @trace().source
+}
+
+// As well as that, it's the first that wasn't named right, or else the first of all.
+spec fn Logbook.is_at_first_miss(self) -> Bool {
+  traces = @nights[@page].traces
+  @is_fresh()
+    and (every i in 0..@selected { traces[i].is_named_right() })
+    and if @trace().is_named_right() {
+      @selected == 0 and every trace in traces { trace.is_named_right() }
+    }
+}
+
 // Opens on the latest finished night.
 pub fn Logbook.of(game: Season) -> Logbook {
+  claim result.nights == game.finished_nights() and result.is_season_over == game.is_over()
+  claim result.page == result.nights.size - 1 and result.is_at_first_miss()
+
   nights = game.finished_nights()
   page = nights.size - 1
   selected = first_to_study(nights[page])
@@ -55,22 +81,30 @@ pub fn Logbook.night(self) -> read Night { @nights[@page] }
 
 pub fn Logbook.trace(self) -> Trace { @night().traces[@selected] }
 
-fn Logbook.select(edit self, index: Size) {
-  trace = @night().traces.get(index) else return
-  (@selected, @moment, @picked) = (index, last_moment(trace), trace.source)
-}
-
-fn Logbook.turn_to(edit self, page: Int) {
-  selected = first_to_study(@nights.get(page) else return)
-  @page = page
-  @select(selected)
+fn Logbook.select(edit self, page: Size, index: Size) {
+  trace = @nights[page].traces[index]
+  (@page, @selected, @moment, @picked) = (page, index, last_moment(trace), trace.source)
 }
 
 pub fn Logbook.apply(edit self, action: Action) {
+  spec before = old self
+  claim match action {
+    :select(index) if index < before.night().traces.size =>
+      @page == before.page and @selected == index and @is_fresh()
+    :move_selection(_) => @page == before.page and @is_fresh()
+    :pick(_) | :move_pick(_) => self == Logbook { ..before, picked: @picked }
+    :wind(_) => self == Logbook { ..before, moment: @moment }
+    :wind_to_call if before.trace().call is some(call) => self
+      == Logbook { ..before, moment: call.at, picked: call.name }
+    :turn_page(direction) if 0 <= before.page + direction.step < @nights.size =>
+      @page == before.page + direction.step and @is_at_first_miss()
+    else => self == before
+  }
+
   match action {
-    :select(index) => @select(index)
+    :select(index) => if index < @night().traces.size { @select(@page, index) }
     :move_selection(direction) =>
-      @select((@selected + direction.step).floor_mod(@night().traces.size))
+      @select(@page, (@selected + direction.step).floor_mod(@night().traces.size))
     :pick(name) => if @night().names().has(name) { @picked = name }
     :move_pick(direction) => @picked = neighbor(@night().names(), @picked, direction) else @picked
     :wind(direction) => {
@@ -78,7 +112,11 @@ pub fn Logbook.apply(edit self, action: Action) {
       @moment = wanted.clamp(@trace().signal.rise, last_moment(@trace()))
     }
     :wind_to_call => if @trace().call is some(call) { (@moment, @picked) = (call.at, call.name) }
-    :turn_page(direction) => @turn_to(@page + direction.step)
+    :turn_page(direction) => {
+      page = @page + direction.step
+      logged = @nights.get(page) else return
+      @select(page, first_to_study(logged))
+    }
   }
 }
 
@@ -96,7 +134,14 @@ pub fn Logbook.picked_prediction(self) -> Prediction? {
   if @picked is :craft(craft) { @prediction(craft) } else { none }
 }
 
-pub fn Logbook.likeness(self) -> Sketch { sketch.beside(@trace().signal, @picked_prediction()) }
+pub fn Logbook.likeness(self) -> Sketch {
+  // It's sketched from that night's line of the catalog, and not from the trace's real motion.
+  claim if @picked is :craft(craft) {
+    result == sketch.beside(Signal { ..@trace().signal, motion: none }, @prediction(craft))
+  }
+
+  sketch.beside(@trace().signal, @picked_prediction())
+}
 
 // The ranges that the selected trace's name left its craft with, if that was right.
 pub fn Logbook.tightened(self) -> Prediction? {
@@ -109,4 +154,22 @@ pub fn Logbook.tightened(self) -> Prediction? {
 // be worthless if this were told sooner.
 pub fn Logbook.truth(self) -> Motion? {
   if @is_season_over { @trace().signal.motion } else { none }
+}
+
+// A night's catalog is the one that the season gave before any of that night's names.
+pub proof fn catalog_is_as_it_began(book: Logbook, then: Season, craft: Size) {
+  require then.past == book.nights[..book.page] and then.tonight.is_unplayed()
+  require book.night().follows(then.tonight)
+  require craft < min(then.fixes.size, then.tonight.schedule.passes.size)
+
+  claim book.prediction(craft) == then.prediction(craft)
+}
+
+// A right name's ranges are those that the season gave at the end of that night.
+pub proof fn tightened_is_as_it_ended(book: Logbook, then: Season, craft: Size) {
+  require then.past == book.nights[..book.page] and then.tonight == book.night()
+  require book.trace().source == :craft(craft) and craft < then.fixes.size
+
+  claim book.tightened()
+    == if book.trace().is_named_right() { some(then.prediction(craft)) } else { none }
 }

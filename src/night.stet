@@ -72,6 +72,7 @@ pub type Night {
 }
   // A trace moves and spins as the craft that's its right name does, and interference doesn't move.
   claim every trace in @traces { is_honest(trace, @schedule.passes) }
+  claim every trace in @traces { trace.signal.rise < trace.signal.set }
   // No craft is heard twice.
   claim every craft: Size { @traces.count(trace => trace.source == :craft(craft)) <= 1 }
   // A name is given while its trace is on the air, and a right one always earns something.
@@ -106,6 +107,8 @@ pub fn Night.add_craft(edit self, index: Size, lane: Int) {
 }
 
 pub fn Night.add_interference(edit self, rise: Int, set: Int, lane: Int) {
+  proved require rise < set
+
   insert_by_rise(edit @traces, Trace {
     source: :ground,
     signal: Signal { lane, rise, set, motion: none },
@@ -176,6 +179,10 @@ pub fn Night.names(self) -> List<Name> {
 
 // The candidate that leaves no trace.
 pub fn Night.silent_craft(self) -> Size? {
+  claim if result is some(craft) {
+    craft < @schedule.passes.size and every trace in @traces { trace.source != :craft(craft) }
+  }
+
   for craft in 0..@schedule.passes.size {
     if not @traces.any(trace => trace.source == :craft(craft)) { return craft }
   }
@@ -201,6 +208,8 @@ pub spec fn Night.has_fix_for(self, craft: Size) -> Bool {
 
 // Whether that craft was heard, and named right.
 pub fn Night.is_named_right(self, craft: Size) -> Bool {
+  claim result == @has_fix_for(craft)
+
   @traces.any(trace => trace.source == :craft(craft) and trace.is_named_right())
 }
 

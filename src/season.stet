@@ -14,6 +14,7 @@ pub type Season {
   pub readonly to_come: List<Night>,
   pub readonly fixes: List<Size>,
 }
+  claim every earlier in @past { earlier.is_over() }
   claim every later in @to_come { later.is_unplayed() }
   // A craft has one fix for each night on which it was named right.
   claim every craft, count in @fixes {
@@ -38,7 +39,7 @@ pub spec fn Season.follows(self, before: Season) -> Bool {
 }
 
 pub fn Season.new(seed: Int) -> Season {
-  claim result.earned() == 0
+  claim result.earned() == 0 and result.tonight.is_unplayed()
 
   var rng = random.new(seed)
   craft = fleet.deal(edit rng)

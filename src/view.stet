@@ -19,6 +19,14 @@ const ticks_to_skip = 4
 const quit_question = "Press q again to quit"
 const question_style = Style { bold: true, color: :yellow }
 
+spec fn is_same_game(a: App, b: App) -> Bool {
+  a.season == b.season
+    and a.has_started == b.has_started
+    and a.is_paused == b.is_paused
+    and a.chosen == b.chosen
+    and a.picked == b.picked
+}
+
 // This runs again after every key or timer, so the state only changes inside a handler.
 pub fn show(edit state: App) {
   // No key, timer or resize changes a name that has been given, or backdates a new one.
@@ -26,6 +34,9 @@ pub fn show(edit state: App) {
 
   // The harm to rule out: one key ends the game.
   claim before ui.quit() { old state.is_asking_to_quit }
+
+  // The harm to rule out: a key or a tick in the logbook changes the game behind it.
+  claim if old state.logbook is not none { is_same_game(state, old state) }
 
   // This comes before any shortcut. Unlike `intercept_keys`, it also gets keys that have no name.
   ui.on_event(event => handle_quitting(edit state, event))
@@ -100,6 +111,8 @@ fn handle_logbook_keys(edit state: App) {
 }
 
 fn handle_game_keys(edit state: App) {
+  proved require state.logbook is none
+
   claim state.season.follows(old state.season)
 
   if state.phase() is :listening {
