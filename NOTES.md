@@ -1,7 +1,9 @@
 # Notes
 
 ## Open questions
-None.
+- A trace's time on the air depends on its craft's height, and the logbook shows both ends of it. So
+  a player who knows the formula can work out a height to within 125 km before the season is over,
+  as they could by timing a trace in play. Is that acceptable? Here it is, since no number is given.
 
 ## Rules that must always hold
 1. **A trace is honest.** It's drawn from its own craft's pass time, height and tumble. A close pass
