@@ -109,6 +109,10 @@ pub fn Season.begin_next_night(edit self) {
 pub fn Season.is_over(self) -> Bool { @tonight.is_over() and @to_come.is_empty() }
 
 pub fn Season.finished_nights(self) -> List<Night> {
+  // None is left out, and each keeps its position.
+  claim result.size == @past.size + if @tonight.is_over() { 1 } else { 0 }
+  claim every index, finished in result { finished == @night_at(index) }
+
   if @tonight.is_over() { @past + [@tonight] } else { @past }
 }
 
