@@ -1,9 +1,10 @@
 # Notes
 
 ## Open questions
-- A trace's time on the air depends on its craft's height, and the logbook shows both ends of it. So
-  a player who knows the formula can work out a height to within 125 km before the season is over,
-  as they could by timing a trace in play. Is that acceptable? Here it is, since no number is given.
+- Should one n be enough to give up a season that's under way? The ticket for n says that it works in
+  a pause, on a report and before any night. But rule 8 was made after one slip lost a season, and
+  that ticket doesn't lift it. So here a first n asks, and a second starts the new season. On the very
+  first screen and on the last there's no game to end, and one n is enough.
 
 ## Rules that must always hold
 1. **A trace is honest.** It's drawn from its own craft's pass time, height and tumble. A close pass
@@ -23,6 +24,8 @@
     prediction.
 11. **The logbook gives nothing away.** It shows nothing of a night that isn't over, and no true
     height or fade before the season is.
+12. **A new season is a clean start.** One that n starts is just the one that I'd get by running the
+    program with its seed. Nothing of the old season carries over.
 
 ## Other rules
 - One candidate keeps silent each night, so that the last trace can't be named by elimination. The
@@ -53,6 +56,12 @@
 - A pause stops the clock, covers the display and takes no names. So does a window that's too small.
 - The question "Press q again to quit" takes the place of the line of keys. Any other key withdraws
   it, even one with no job, and so does a paste. Time and resizing don't.
+- n or N starts a new season before a night, in a pause, on a report and on the last screen, where the
+  line of keys offers it. It does nothing while I'm listening, in the logbook or in a small window.
+- A new season's seed is one more than the present one's, and after 9223372036854775807 comes 0.
+- A season is under way from its first Space until its last night is over. Then a first n only shows
+  "Press n again for a new season", which stands and is withdrawn as the question of quitting is. A q
+  or an n withdraws the other's question, and never answers it.
 - A night that q has paused stays paused until Space, even if the window was too small at the time.
 - The logbook opens on a report, and on the page before any night but the first, where the line of
   keys offers it. A night has started at the first Space, even if it's paused before the clock moves.
@@ -68,4 +77,5 @@
 - The logbook's sidebar gives the selected trace's verdict, when it appeared and was named, the ranges
   that a right name tightened its craft to, and the craft that kept silent. It adds the true pass
   time, height and fade once the season is over. Times are rounded down to seconds, as the clock is.
+- Working out a height by timing a trace, in play or in the logbook, is fair play.
 - Nothing is saved.
