@@ -48,6 +48,14 @@ pub type Phase = paused | listening | night_over | season_over
 
 pub fn App.new(seed: Int) -> App { App { season: Season.new(seed) } }
 
+// The season with the next seed. It's made just as main makes the first, so nothing carries over.
+pub fn App.next_season(self) -> App { App.new(@season.seed.checked_add(1) else 0) }
+
+// From the season's first Space until its last night is over.
+pub fn App.is_under_way(self) -> Bool {
+  (@has_started or not @season.past.is_empty()) and not @season.is_over()
+}
+
 pub fn App.phase(self) -> Phase {
   if not @season.tonight.is_over() {
     if @is_paused { :paused } else { :listening }

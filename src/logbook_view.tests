@@ -12,16 +12,6 @@ const down = "\x1b[B"
 const right = "\x1b[C"
 const left = "\x1b[D"
 
-fn Game.shown(self) -> Screen { Screen.of(@state) }
-
-fn Game.keys_listed(self) -> Text { text_of(@shown().rows[23]) }
-
-fn Game.ignores(self, keys: Str) -> Bool {
-  var after = Game.of(@state)
-  after.press(keys)
-  after.state == @state and after.screen == @screen
-}
-
 // The highlighted letter and the highlighted line of the catalog, as in "B Juniper".
 fn Game.choice(self) -> Text {
   shown = @shown()

@@ -71,6 +71,11 @@ fn handle_quitting(edit state: App, event: tui.Event) -> Bool {
 fn handle_input(edit state: App) {
   claim state.season.follows(old state.season)
 
+  if state.logbook is none and not state.is_under_way() and is_letter_pressed('N') {
+    state = state.next_season()
+    return
+  }
+
   // The beat goes on through a pause, so that resuming doesn't put off the next tick.
   if ui.every("clock", 1s / ticks_per_second) { state.tick() }
 
@@ -144,7 +149,7 @@ table key_help(phase: app.Phase, can_open_logbook: Bool) -> Str {
   :paused      | true  => "Space listen   0-9 ↑↓ look up a name   l logbook   q quit"
   :listening   | _     => "a-k ←→ trace   0-9 ↑↓ name   Enter commit   . skip 2 s   Space pause"
   :night_over  | _     => "Space next night   l logbook   q quit"
-  :season_over | _     => "l logbook   q quit"
+  :season_over | _     => "l logbook   n new season   q quit"
 }
 
 const logbook_key_help =

@@ -3,6 +3,7 @@ import extra/term_ui as ui
 import ../app { App }
 import ../catalog
 import ../view
+import ./screen { Screen, text_of }
 
 pub data Game { state: App, session: ui.Session, screen: Text = "" }
 
@@ -45,4 +46,14 @@ pub fn Game.let_season_run(edit self) {
     @press(" ")
     @let_night_run()
   }
+}
+
+pub fn Game.shown(self) -> Screen { Screen.of(@state) }
+
+pub fn Game.keys_listed(self) -> Text { text_of(@shown().rows[23]) }
+
+pub fn Game.ignores(self, keys: Str) -> Bool {
+  var after = Game.of(@state)
+  after.press(keys)
+  after.state == @state and after.screen == @screen
 }

@@ -1,0 +1,99 @@
+// These tests start new seasons by the n key, and read the screen back.
+import ./testing/game { Game }
+import ./testing/screen { text_of }
+
+fn Game.is_as_opened_with(self, seed: Int) -> Bool {
+  opened = Game.new(seed)
+  @state == opened.state and @screen == opened.screen
+}
+
+fn Game.catalog_line(self, craft: Size) -> Text {
+  text_of(@shown().catalog_row(craft)).words().list().join(" ")
+}
+
+// Seed 3's last screen, with one right name behind it and Wren picked.
+fn after_a_season() -> Game {
+  var game = Game.new(3)
+  game.press(" .2\r ")
+  expect game.screen.contains("Score 299")
+  game.let_season_run()
+  game.press("9")
+  expect game.screen.contains("Your rank") and game.screen.contains("Wren should appear")
+  game
+}
+
+test "n on the last screen opens the next seed's season, with nothing left of the old one" {
+  var game = after_a_season()
+  expect game.keys_listed() == "l logbook   n new season   q quit"
+  game.press(each("n", "N"))
+  expect game.screen.contains("Night 1: press Space to listen")
+  expect game.shown().title_bar() == "Name That Passing Satellite Night 1 of 5 20 s Score 0"
+  expect game.state.picked is none and game.shown().candidates() == 4
+  expect game.catalog_line(1) == "2 Thimble 26-50 1520-1760 steady"
+  expect game.is_as_opened_with(4) and game.ignores("l")
+}
+
+test "the new season has its own score, logbook and seed, and leads on to the next" {
+  var game = after_a_season()
+  game.press("n ")
+  game.wait_until(37)
+  game.press("b3\r")
+  expect game.shown().title_bar().ends_with("37 s Score 290")
+  while game.state.phase() is :listening { game.press(".") }
+  expect game.screen.contains("Thimble kept silent")
+
+  game.press("l")
+  expect game.screen.contains("Night 1 of 5") and game.screen.contains("A Ground")
+  expect game.ignores("[") and game.ignores("]")
+  game.press("b")
+  expect game.screen.contains("B Moth     right, +290") and not game.screen.contains("Truth")
+
+  game.press("l ")
+  game.let_season_run()
+  expect game.screen.contains("To hear it again, use --seed 4")
+  game.press("N")
+  expect game.shown().second() == 12 and game.catalog_line(0) == "1 Kestrel 57-81 410-650 1.5-3.9"
+  expect game.is_as_opened_with(5)
+}
+
+test "each n on the very first screen goes on by one seed" {
+  var game = Game.new(3)
+  game.press("n")
+  expect game.is_as_opened_with(4)
+  game.press("n")
+  expect game.is_as_opened_with(5)
+}
+
+test "n does nothing while I'm listening, or in the logbook" {
+  var game = Game.new(3), twin = Game.new(3)
+  game.press(" nN")
+  twin.press(" ")
+  game.wait_until(88)
+  twin.wait_until(88)
+  expect game.state == twin.state and game.screen == twin.screen
+  game.press("l")
+  expect game.screen.contains("Logbook") and game.ignores("n") and game.ignores("nN")
+}
+
+test "n does nothing in a window that's too small" {
+  var game = Game.new(3)
+  game.session.resize(each((60, 20), (79, 24), (80, 23)))
+  game.press("n")
+  game.session.resize((80, 24))
+  game.press("")
+  expect game.is_as_opened_with(3) and game.catalog_line(0) == "1 Kestrel 53-77 1130-1370 steady"
+}
+
+test "after the largest seed comes 0" {
+  var game = Game.new(9223372036854775807)
+  game.press("n")
+  expect game.is_as_opened_with(0)
+  expect game.shown().second() == 9 and game.catalog_line(0) == "1 Kestrel 34-58 880-1120 7.5-9.9"
+}
+
+test "any other seed is followed by one more, even below zero" {
+  seed = each(Int.min_value(), -2, -1, 999_999, Int.max_value() - 1)
+  var game = Game.new(seed)
+  game.press("n")
+  expect game.is_as_opened_with(seed + 1)
+}
