@@ -7,6 +7,9 @@ import ./signal { Signal }
 import ./sketch { Sketch }
 import ./stepping { Direction, neighbor }
 
+// What a first press of a key has asked for, and a second would do.
+pub type Question = quit | new_season
+
 // Each night starts paused, so that there's time to read the catalog. `chosen` is the trace that
 // the next name is meant for. It's kept after that trace sets, so that a late name can't go to
 // another. `logbook` is there while it's open.
@@ -16,7 +19,7 @@ pub type App {
   pub readonly is_paused: Bool = true,
   pub readonly chosen: Size? = none,
   pub readonly picked: Name? = none,
-  pub readonly is_asking_to_quit: Bool = false,
+  pub readonly question: Question? = none,
   pub readonly logbook: Logbook? = none,
 }
   claim every method { @season.follows(old @season) }
@@ -39,10 +42,8 @@ pub type App {
   claim every method except [proceed, select, move_selection, commit] {
     if old @chosen is not none { @chosen == old @chosen }
   }
-  // Nothing else raises the question of quitting, or withdraws it.
-  claim every method except [ask_to_quit, withdraw_question] {
-    @is_asking_to_quit == old @is_asking_to_quit
-  }
+  // Nothing else raises a question, or withdraws it.
+  claim every method except [ask, withdraw_question] { @question == old @question }
 
 pub type Phase = paused | listening | night_over | season_over
 
@@ -85,15 +86,16 @@ pub fn App.proceed(edit self) {
   }
 }
 
-// q is next to a, so the first press only pauses and asks, and a slip doesn't end the season.
-pub fn App.ask_to_quit(edit self) {
-  claim @is_asking_to_quit and @phase() is not :listening
+// q and n are next to the traces' letters, so the first press only pauses and asks, and a slip
+// doesn't end the season.
+pub fn App.ask(edit self, question: Question) {
+  claim @question == question and @phase() is not :listening
 
   if @phase() is :listening { @is_paused = true }
-  @is_asking_to_quit = true
+  @question = question
 }
 
-pub fn App.withdraw_question(edit self) { @is_asking_to_quit = false }
+pub fn App.withdraw_question(edit self) { @question = none }
 
 // The logbook is shut from the start of a night until it's over, pauses included.
 pub fn App.can_open_logbook(self) -> Bool {

@@ -92,7 +92,8 @@ test "before the next night it shows the last one, and closing it leaves my pick
   expect game.keys_listed() == "Press q again to quit" and game.screen.contains("Logbook")
   game.press(escape)
   expect game.screen.contains("Night 2: press Space to listen") and not game.state.has_started
-  expect game.keys_listed() == "Space listen   0-9 ↑↓ look up a name   l logbook   q quit"
+  expect game.keys_listed()
+    == "Space listen   0-9 ↑↓ look up a name   l logbook   n new season   q quit"
   expect game.screen.contains("Tin Owl should appear")
   expect game.screen.contains("2 Thimble   28-44   320-480 7.2-8.8")
 }

@@ -1,6 +1,9 @@
 // These tests start new seasons by the n key, and read the screen back.
 import ./testing/game { Game }
+import ./testing/play
 import ./testing/screen { text_of }
+
+const question = "Press n again for a new season"
 
 fn Game.is_as_opened_with(self, seed: Int) -> Bool {
   opened = Game.new(seed)
@@ -96,4 +99,91 @@ test "any other seed is followed by one more, even below zero" {
   var game = Game.new(seed)
   game.press("n")
   expect game.is_as_opened_with(seed + 1)
+}
+
+// Seed 3, stopped at one of the places where there's a season to lose.
+fn stopped_under_way() -> Game {
+  var game = Game.new(3)
+  game.press(
+    each(
+      "  ",                       // a pause before the clock has moved
+      " .2\r.1 ",                 // a pause after a right name
+      " .2\r{".".repeat(40)}",    // the first report
+      " .2\r{".".repeat(40)} 5",  // the page before night 2
+    )
+  )
+  game
+}
+
+test "while a season is under way, one n only asks, and a second starts the new one" {
+  var game = stopped_under_way()
+  before = copy game.screen
+  game.press(each("n", "N"))
+  expect game.keys_listed() == question and game.screen.lines()[..23] == before.lines()[..23]
+  game.wait(20)
+  expect game.keys_listed() == question
+  game.press(each("n", "N"))
+  expect game.is_as_opened_with(4)
+}
+
+// These are Esc, Ctrl-N, Alt-N, the keypad's 5 and a pasted n.
+test "any other key withdraws that question, so the next n asks again" {
+  var game = stopped_under_way()
+  before = copy game.state
+  game.press("n")
+  game.press(each("w", "\x1b", "\x0e", "\x1bn", "\x1b[E", "\x1b[200~n\x1b[201~"))
+  expect game.state == before
+  game.press("n")
+  expect game.keys_listed() == question and game.state.season == before.season
+}
+
+test "n for no, at the question of quitting, doesn't lose the season, and nor does q after n" {
+  var game = Game.new(3)
+  game.press(" .2\rqn")
+  expect game.keys_listed() == question and game.screen.contains("Score 299")
+  game.press("q")
+  expect game.keys_listed() == "Press q again to quit" and not game.session.has_quit()
+  game.press("n")
+  expect game.keys_listed() == question and game.screen.contains("Score 299")
+}
+
+test "a window that's too small hides that question, and takes no answer to it" {
+  var game = stopped_under_way()
+  game.press("n")
+  before = copy game.state
+  game.session.resize((60, 20))
+  game.press("nN")
+  expect game.state == before and not game.screen.contains(question)
+  game.session.resize((80, 24))
+  game.press("")
+  expect game.keys_listed() == question
+}
+
+test "n is offered just where it works, and one press never ends a season that's under way" (
+  seed: Int,
+) {
+  set_time_limit(120s)
+  moments = play.moments(seed)
+  next_seed = if seed == 9223372036854775807 { 0 } else { seed + 1 }
+  for index, state in moments {
+    var game = Game.of(state)
+    if state.phase() is :listening {
+      expect not game.screen.contains("new season") and game.ignores("nN")
+      game.press(" ")
+    }
+
+    expect game.keys_listed().ends_with("   n new season   q quit")
+    if 0 < index < moments.size - 1 {
+      game.press("n")
+      expect game.state.season == state.season and game.keys_listed() == question
+    }
+
+    game.press("n")
+    expect game.is_as_opened_with(next_seed)
+  }
+
+  for state in play.logbook_moments(seed) {
+    game = Game.of(state)
+    expect not game.screen.contains("new season") and game.ignores("nN")
+  }
 }

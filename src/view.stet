@@ -16,7 +16,6 @@ const min_rows = 24
 const sidebar_columns = 35
 const verdicts_shown = 4
 const ticks_to_skip = 4
-const quit_question = "Press q again to quit"
 const question_style = Style { bold: true, color: :yellow }
 
 spec fn is_same_game(a: App, b: App) -> Bool {
@@ -33,13 +32,13 @@ pub fn show(edit state: App) {
   claim state.season.follows(old state.season)
 
   // The harm to rule out: one key ends the game.
-  claim before ui.quit() { old state.is_asking_to_quit }
+  claim before ui.quit() { old state.question is some(:quit) }
 
   // The harm to rule out: a key or a tick in the logbook changes the game behind it.
   claim if old state.logbook is not none { is_same_game(state, old state) }
 
   // This comes before any shortcut. Unlike `intercept_keys`, it also gets keys that have no name.
-  ui.on_event(event => handle_quitting(edit state, event))
+  ui.on_event(event => handle_questions(edit state, event))
   ui.with_size((columns, rows) => {
     if columns < min_columns or rows < min_rows {
       too_small(state)
@@ -51,28 +50,37 @@ pub fn show(edit state: App) {
 }
 
 // Returns false for a key that goes on to its usual job.
-fn handle_quitting(edit state: App, event: tui.Event) -> Bool {
-  // It quits just at a q that answers the question, and only a q leaves the question standing.
+fn handle_questions(edit state: App, event: tui.Event) -> Bool {
+  // It quits just at a q that answers the question, and only a q leaves that question standing.
   spec was_q = event == :key(:char('q'), :plain) or event == :key(:char('Q'), :plain)
-  claim (ui.quit called) == (was_q and old state.is_asking_to_quit)
-  claim if event is :key(..) { state.is_asking_to_quit == was_q and result == was_q }
-  claim if was_q and not old state.is_asking_to_quit { state.phase() is not :listening }
+  spec was_asking_to_quit = old state.question is some(:quit)
+  claim (ui.quit called) == (was_q and was_asking_to_quit)
+  claim if event is :key(..) { (state.question is some(:quit)) == was_q and result == was_q }
+  claim if was_q and not was_asking_to_quit { state.phase() is not :listening }
 
-  is_q = event is :key(:char('q' | 'Q'), :plain)
-  if is_q {
-    if state.is_asking_to_quit { ui.quit() } else { state.ask_to_quit() }
-  } else if event is :key(..) | :unknown(_) | :paste(_) {
-    state.withdraw_question()
+  match event {
+    :key(:char('q' | 'Q'), :plain) => {
+      if state.question is some(:quit) { ui.quit() } else { state.ask(:quit) }
+      return true
+    }
+    :key(:char('n' | 'N'), :plain) if state.question is some(:new_season) => {}
+    :key(..) | :unknown(_) | :paste(_) => state.withdraw_question()
+    else => {}
   }
 
-  is_q
+  false
 }
 
 fn handle_input(edit state: App) {
   claim state.season.follows(old state.season)
 
-  if state.logbook is none and not state.is_under_way() and is_letter_pressed('N') {
-    state = state.next_season()
+  if state.logbook is none and state.phase() is not :listening and is_letter_pressed('N') {
+    if state.is_under_way() and state.question is not some(:new_season) {
+      state.ask(:new_season)
+    } else {
+      state = state.next_season()
+    }
+
     return
   }
 
@@ -145,21 +153,28 @@ fn handle_game_keys(edit state: App) {
 }
 
 table key_help(phase: app.Phase, can_open_logbook: Bool) -> Str {
-  :paused      | false => "Space listen   0-9 ↑↓ look up a name   q quit"
-  :paused      | true  => "Space listen   0-9 ↑↓ look up a name   l logbook   q quit"
+  :paused      | false => "Space listen   0-9 ↑↓ look up a name   n new season   q quit"
+  :paused      | true  => "Space listen   0-9 ↑↓ look up a name   l logbook   n new season   q quit"
   :listening   | _     => "a-k ←→ trace   0-9 ↑↓ name   Enter commit   . skip 2 s   Space pause"
-  :night_over  | _     => "Space next night   l logbook   q quit"
+  :night_over  | _     => "Space next night   l logbook   n new season   q quit"
   :season_over | _     => "l logbook   n new season   q quit"
 }
 
 const logbook_key_help =
   "a-k ←→ trace  0-9 ↑↓ name  , . wind  Enter as named  [ ] night  l close  q quit"
 
-// The question comes first, since the window may have room for nothing else.
+table wording(question: app.Question) -> Str {
+  :quit       => "Press q again to quit"
+  :new_season => "Press n again for a new season"
+}
+
+// The question of quitting comes first, since the window may have room for nothing else. The other
+// isn't shown, since n does nothing here.
 fn too_small(state: App) {
-  if state.is_asking_to_quit { ui.text(quit_question, style: question_style) }
+  is_asking_to_quit = state.question is some(:quit)
+  if is_asking_to_quit { ui.text(wording(:quit), style: question_style) }
   ui.text("Make the window at least {min_columns} by {min_rows}. The clock is stopped.")
-  if not state.is_asking_to_quit { ui.text("Press q twice to quit.") }
+  if not is_asking_to_quit { ui.text("Press q twice to quit.") }
 }
 
 fn layout(state: App) {
@@ -212,8 +227,8 @@ fn panes(left: fn(), sidebar: fn()) {
 }
 
 fn line_of_keys(state: App, help: Str) {
-  if state.is_asking_to_quit {
-    ui.label(" {quit_question}", style: question_style)
+  if state.question is some(question) {
+    ui.label(" {wording(question)}", style: question_style)
   } else {
     ui.label(" {help}", style: Style { dim: true })
   }

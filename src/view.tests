@@ -456,8 +456,8 @@ test "on the last screen, q asks and a second quits, however small the window" {
 // Some of these have a job, and some have none. The last ones are Tab, Backspace, Delete, F5,
 // the keypad's 5, Ctrl-Q and Alt-Q.
 const other_keys: List<Text> = [
-  " ", "\r", ".", "a", "B", "l", "[", "0", "1", "9", "w", "é", "\x1b[A", "\x1b[C", "\t", "\x7f",
-  "\x1b[3~", "\x1b[15~", "\x1b[E", "\x11", "\x1bq",
+  " ", "\r", ".", "a", "B", "l", "n", "[", "0", "1", "9", "w", "é", "\x1b[A", "\x1b[C", "\t",
+  "\x7f", "\x1b[3~", "\x1b[15~", "\x1b[E", "\x11", "\x1bq",
 ]
 
 type Step = small_q | capital_q | other_key(u8) | wait(u8) | shrink_window | restore_window
@@ -482,7 +482,8 @@ test "on any screen, the game ends at the second q in a row, and the first only 
 ) {
   set_time_limit(120s)
   for state in play.moments(seed) + play.logbook_moments(seed).last_items(6) {
-    // The twin never gets a q. It's paused instead, to show what the other keys usually do.
+    // The twin never gets a q. It's paused instead, and loses any question about a new season, to
+    // show what the other keys usually do.
     var game = Game.of(state), twin = Game.of(state), was_q_last = false
     for step in steps {
       game.perform(step)
@@ -491,6 +492,7 @@ test "on any screen, the game ends at the second q in a row, and the first only 
         if was_q_last { break }
         was_q_last = true
         if twin.state.phase() is :listening { twin.state.proceed() }
+        twin.state.withdraw_question()
         twin.press("")
       } else {
         expect not game.session.has_quit()
