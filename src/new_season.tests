@@ -187,3 +187,20 @@ test "n is offered just where it works, and one press never ends a season that's
     expect not game.screen.contains("new season") and game.ignores("nN")
   }
 }
+
+test "the new season's clock keeps its own beat, whenever n was pressed" {
+  var game = Game.new(3), opened = Game.new(4)
+  game.session.advance(each(0ms, 100ms, 400ms, 1250ms))
+  game.press("")
+  game.press("n ")
+  opened.press(" ")
+  for _ in 0..24 {
+    game.session.advance(50ms)
+    game.press("")
+    opened.session.advance(50ms)
+    opened.press("")
+    expect game.state == opened.state
+  }
+
+  expect game.shown().second() == 21
+}

@@ -84,8 +84,9 @@ fn handle_input(edit state: App) {
     return
   }
 
-  // The beat goes on through a pause, so that resuming doesn't put off the next tick.
-  if ui.every("clock", 1s / ticks_per_second) { state.tick() }
+  // The beat goes on through a pause, so that resuming doesn't put off the next tick. It's named
+  // by the seed, so that a new season starts a beat of its own.
+  if ui.every("clock {state.season.seed}", 1s / ticks_per_second) { state.tick() }
 
   if state.logbook is none { handle_game_keys(edit state) } else { handle_logbook_keys(edit state) }
 }
