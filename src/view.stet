@@ -26,13 +26,25 @@ spec fn is_same_game(a: App, b: App) -> Bool {
     and a.picked == b.picked
 }
 
+// It's just what main would start with, given the next seed.
+spec fn is_next_season(now: App, before: App) -> Bool {
+  now == App.new(if before.season.seed == Int.max_value() { 0 } else { before.season.seed + 1 })
+}
+
 // This runs again after every key or timer, so the state only changes inside a handler.
 pub fn show(edit state: App) {
-  // No key, timer or resize changes a name that has been given, or backdates a new one.
+  // No key, timer or resize changes a name that has been given, or backdates a new one, unless it
+  // starts a new season. That takes an n while the player isn't listening, and keeps nothing.
   claim state.season.follows(old state.season)
+    or (is_letter_pressed('N') returned true
+      and (old state).phase() is not :listening
+      and is_next_season(state, old state))
 
-  // The harm to rule out: one key ends the game.
+  // The harm to rule out: one key ends the game, by quitting or by replacing its season.
   claim before ui.quit() { old state.question is some(:quit) }
+  claim if (old state).has_season_to_lose() and old state.question is not some(:new_season) {
+    state.season.follows(old state.season)
+  }
 
   // The harm to rule out: a key or a tick in the logbook changes the game behind it.
   claim if old state.logbook is not none { is_same_game(state, old state) }
@@ -58,6 +70,12 @@ fn handle_questions(edit state: App, event: tui.Event) -> Bool {
   claim if event is :key(..) { (state.question is some(:quit)) == was_q and result == was_q }
   claim if was_q and not was_asking_to_quit { state.phase() is not :listening }
 
+  // Only an n leaves the question of a new season standing.
+  spec was_n = event == :key(:char('n'), :plain) or event == :key(:char('N'), :plain)
+  claim if event is :key(..) {
+    (state.question is some(:new_season)) == (was_n and old state.question is some(:new_season))
+  }
+
   match event {
     :key(:char('q' | 'Q'), :plain) => {
       if state.question is some(:quit) { ui.quit() } else { state.ask(:quit) }
@@ -72,7 +90,9 @@ fn handle_questions(edit state: App, event: tui.Event) -> Bool {
 }
 
 fn handle_input(edit state: App) {
-  claim state.season.follows(old state.season)
+  claim if (old state).has_season_to_lose() and old state.question is not some(:new_season) {
+    state.season.follows(old state.season)
+  }
 
   if state.logbook is none and state.phase() is not :listening and is_letter_pressed('N') {
     if state.is_under_way() and state.question is not some(:new_season) {
