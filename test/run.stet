@@ -38,6 +38,10 @@ fn main() {
   wait_for(terminal, edit screen, "Appeared at 30 s")
   terminal.add("\x1b".bytes)
   wait_for(terminal, edit screen, "Night 1: 1 of 4 right")
+  terminal.add("n".bytes)
+  wait_for(terminal, edit screen, "Press n again for a new season")
+  terminal.add("n".bytes)
+  wait_for(terminal, edit screen, "2 Thimble   26-50 1520-1760  steady")
   terminal.add("qq".bytes)
 
   // Read to the end, since it can't end while the terminal's buffer is full.
