@@ -30,3 +30,39 @@ Each of these could be what you want, but could also hurt a player.
    season was given up.
 5. **Pausing on the beat holds the clock still,** as README.md says. Over 10 s of that, with the
    display showing for most of it, a trace's worth stayed at 285.
+
+## 2027-01-08, a second look at the same code (cf8dee5)
+I found no bug. The five points above still stand.
+
+### What I tried
+- Seeds 0 to 47, played to the end on a real terminal by a script that reads only the screen and keeps
+  its own ledger. All 240 reports, and the logbook's page for each of the 1,872 traces, agreed with it
+  on points, times and ranges. Each truth was inside its ranges, and the same on every night.
+- The tests' model player on 300 more seasons. It could always rule out every other name.
+- Terminals with 16 colors or none, and `LANG=C`. Open and selected traces still stand out.
+- Every byte but Ctrl-C, Ctrl-Z and the keys that leave a screen, twice in a row, on a report and in
+  the logbook. Also function and keypad keys, mouse reports and terminals' replies. None quit, replaced
+  the season or acted as another key. Ctrl-L and Ctrl-Z withdraw both questions.
+- The clock against real time, with output blocked, the program stopped, and a storm of resizes. It
+  kept time, and didn't jump ahead after the stop.
+
+### For the owner to decide
+1. **A letter's column gives interference away, and then guessing beats reading.** At 80 by 24,
+   interference always appears an even number of columns from the 0 kHz mark, and a craft always an odd
+   number. That held for all 39,000 traces of seeds 0 to 999. On night 1 of `--seed 3`, C, the ground,
+   appears 24 columns from the mark, and A, B and D appear 27, 35 and 21 from it.
+
+   So name each trace as it appears: Ground if its column is even, and else the undimmed craft that's
+   due nearest. Without looking at a dot, my script made Keeper of the Catalog in 32 of the 48 seasons,
+   and averaged 9,898. The tests' reader, who is never wrong, averages 9,533. Over 1,000 seasons that
+   reader beats the tests' guesser in 930, but in only 334 once the guesser knows the columns.
+
+   This is the nearest thing to a bug, since you asked that reading pay better than guessing. I didn't
+   count it, as no rule forbids it and you've allowed other clues. Is this one fair play too?
+2. **A mistyped key is ignored, so Enter commits the earlier choice, for -300.** NOTES.md allows each of
+   these, and the screen shows the choice before Enter. All are on night 1 of `--seed 3`.
+   - At 33 s, before D appears, d, 1 and Enter give "A Thimble -300: you said Kestrel".
+   - Look up 3 before the night. At 24 s, 5 and Enter give "A Thimble -300: you said Moth".
+   - At 33 s, 3 and Enter name A wrongly. Trying to mend that with 2 and Enter costs 300 more, on B.
+
+   Should a letter or a digit that isn't on offer clear the selection or the pick?
