@@ -1,5 +1,8 @@
 // Reads the radio display's part of the screen: its dots, letters and scales.
-import extra/tui { Style }
+import extra/tui { Frame, Style }
+import ../night { Night }
+import ../sketch { Sketch }
+import ../waterfall
 import ./screen { Cell, Screen, text_of }
 
 // The colors that a dot can have. Where two meet in a cell, the later one shows.
@@ -38,6 +41,23 @@ pub fn Display.of(shown: Screen) -> Display {
   Display { rows: shown.rows[1..shown.rows.size - 1].map(row => copy row[..row.size - 36]) }
 }
 
+// The letters and the newest row of dots, in a window of that width, with that trace selected. The
+// others are named first, so that they can't move its letter aside or hide its sketch.
+pub fn Display.top_of(
+  tonight: Night,
+  trace: Size,
+  columns: Int,
+  likeness: Sketch? = none,
+) -> Display {
+  var named = copy tonight, frame = Frame.new((columns - 36, 3))
+  for other in 0..tonight.traces.size {
+    if other != trace { _ = named.commit(other, :ground) }
+  }
+
+  waterfall.draw(edit frame, named, trace, likeness)
+  Display { rows: screen.cells_of(frame) }
+}
+
 fn Display.plot(self) -> [List<Cell>] { @rows[1..@rows.size - 1] }
 
 pub fn Display.ticks_shown(self) -> Int { @plot().size * 4 }
@@ -63,6 +83,11 @@ pub fn Display.dots(self) -> List<Dot> {
 }
 
 pub fn Display.letters(self) -> [Cell] { @rows[0][gutter..] }
+
+// How many columns the selected trace's letter is from the 0 kHz mark.
+pub fn Display.selected_column(self) -> Int {
+  @letters().find_where(cell => cell.style.reverse) else panic("no trace is selected")
+}
 
 pub fn Display.frequency_scale(self) -> [Cell] { @rows[@rows.size - 1][gutter..] }
 

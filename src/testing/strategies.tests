@@ -1,7 +1,8 @@
-// Two ways to play a season, to check that the scoring favors the one who looks at the traces.
+// Ways to play a season, to check that the scoring favors the one who watches the traces.
 import ../night { Name, Trace }
 import ../season { Season }
 import ../signal { seconds_in_view, ticks_per_second }
+import ./display { Display }
 
 // Plays every night, and gives each trace its name at the tick that `moment` chooses for it.
 fn score_of(seed: Int, moment: fn(Trace) -> Int, name_for: fn(Season, Trace) -> Name) -> Int {
@@ -59,4 +60,38 @@ fn guesser(seed: Int) -> Int {
 test "reading beats guessing in at least three seasons of four" {
   seeds = List.filled_by(48, seed => seed)
   expect seeds.count(seed => reader(seed) > guesser(seed)) >= 36
+}
+
+// The craft that's due nearest to now, of those that the catalog hasn't dimmed.
+fn due_nearest(season: Season) -> Name {
+  tonight = season.tonight
+  undimmed = List.filled_by(tonight.schedule.passes.size, craft => craft).filter(craft => {
+    not tonight.traces.any(trace => trace.source == :craft(craft) and trace.is_settled(tonight.now))
+  })
+
+  nearest = undimmed.min_by(craft => {
+    line = season.prediction(craft)
+    due = line.closest.middle() - seconds_in_view(line.height.middle())
+    (due * ticks_per_second - tonight.now).abs()
+  })
+
+  :craft(nearest else panic("the silent craft is never dimmed"))
+}
+
+// Names each trace at once: the ground in an even column, and else a craft by the catalog's times.
+fn column_counter(seed: Int) -> Int {
+  score_of(
+    seed,
+    trace => trace.signal.rise,
+    (season, trace) => {
+      index = season.tonight.traces.find(trace) else panic("it's one of tonight's")
+      is_even = Display.top_of(season.tonight, index, 80).selected_column() % 2 == 0
+      if is_even { :ground } else { due_nearest(season) }
+    },
+  )
+}
+
+test "reading beats counting columns in at least three seasons of four" {
+  seeds = List.filled_by(48, index => index + 1)
+  expect seeds.count(seed => reader(seed) > column_counter(seed)) >= 36
 }

@@ -1,0 +1,71 @@
+// These tests look at where traces appear across the display, which mustn't tell what they are.
+import ./night { Night, Trace }
+import ./season { Season }
+import ./sketch
+import ./testing/display { Display }
+
+fn nights_of(seed: Int) -> List<Night> {
+  dealt = Season.new(seed)
+  [dealt.tonight] + dealt.to_come
+}
+
+// Visits each trace of the first thousand seeds, at that many ticks after it appears.
+fn for_each_trace(age: Int, visit: fn(Night, Size)) {
+  for seed in 0..1000 {
+    var nights = nights_of(seed)
+    for edit tonight in nights {
+      for index in 0..tonight.traces.size {
+        while tonight.now < tonight.traces[index].signal.rise + age { tonight.tick() }
+        visit(tonight, index)
+      }
+    }
+  }
+}
+
+// Something that was measured of each trace, kept apart by what the trace was.
+data Tally { ground: List<Int> = [], craft: List<Int> = [] }
+
+fn Tally.add(edit self, trace: Trace, value: Int) {
+  if trace.source is :ground { @ground.push(value) } else { @craft.push(value) }
+}
+
+fn percent(values: [Int], value: Int) -> F64 {
+  100.0 * F64(values.count(each => each == value)) / F64(values.size)
+}
+
+// The most that any value is commoner for one kind of trace than for the other, in percent.
+fn Tally.widest_gap(self) -> F64 {
+  var widest = 0.0
+  for value in Set.of(@ground + @craft) {
+    widest = max(widest, (percent(@ground, value) - percent(@craft, value)).abs())
+  }
+
+  widest
+}
+
+test "interference is in an even column as often as a craft, at first and a second later" {
+  set_time_limit(120s)
+  var parities = Tally {}
+  for_each_trace(each(0, 2), (tonight, index) => {
+    parities.add(tonight.traces[index], Display.top_of(tonight, index, 80).selected_column() % 2)
+  })
+
+  expect parities.ground.size == 11_000 and parities.craft.size == 28_000
+  expect parities.widest_gap() <= 5.0
+}
+
+test "Ground's sketch starts as far from interference as from a craft" {
+  set_time_limit(120s)
+  columns = each(80, 97, 120)
+  var distances = Tally {}
+  for_each_trace(0, (tonight, index) => {
+    trace = tonight.traces[index]
+    shown = Display.top_of(tonight, index, columns, sketch.beside(trace.signal, none))
+    heard = shown.dots().first_where(dot => dot.ink is :selected) else return
+    sketched = shown.dots().first_where(dot => dot.ink is :sketched) else panic("it never fades")
+    distances.add(trace, heard.x - sketched.x)
+  })
+
+  expect distances.ground.size == 11_000 and distances.craft.size == 18_804
+  expect distances.widest_gap() <= 5.0
+}
