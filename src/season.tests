@@ -1,3 +1,4 @@
+import fnv
 import ./estimate { Range }
 
 fn width(range: Range) -> Int { range.high - range.low }
@@ -58,6 +59,22 @@ test "a craft is the same on every night, so its fixes stay true" (seed: Int) {
 
 test "a seed always gives the same season" (seed: Int) {
   expect Season.new(seed) == Season.new(seed)
+}
+
+// A player can ask for a season again by its seed, so a change to the dealing has to keep these.
+test "each seed keeps its catalog, times, letters and right names" {
+  var dealt = ""
+  for seed in -100..1000 {
+    season = Season.new(seed)
+    for tonight in [season.tonight] + season.to_come {
+      dealt.add("{tonight.now} {tonight.schedule.passes}")
+      for trace in tonight.traces {
+        dealt.add("{trace.source} {trace.signal.rise} {trace.signal.set}\n")
+      }
+    }
+  }
+
+  expect fnv.hash_32(dealt) == 3_564_039_427
 }
 
 expect sky.nights.size <= estimate.max_fixes
