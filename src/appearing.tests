@@ -2,7 +2,7 @@
 import ./night { Night, Trace }
 import ./season { Season }
 import ./sketch
-import ./testing/display { Display }
+import ./testing/display { Display, Ink }
 
 fn nights_of(seed: Int) -> List<Night> {
   dealt = Season.new(seed)
@@ -68,4 +68,61 @@ test "Ground's sketch starts as far from interference as from a craft" {
 
   expect distances.ground.size == 11_000 and distances.craft.size == 18_804
   expect distances.widest_gap() <= 5.0
+}
+
+// From the narrowest window to one with more than ten columns for each kHz.
+type Columns = Int where 80 <= it <= 500
+
+// The same night, with nothing on the air but interference in that trace's place.
+fn with_interference_for(trace: Trace, tonight: Night) -> Night {
+  var twin = Night.new(tonight.schedule)
+  twin.add_interference(trace.signal.rise, trace.signal.set, trace.signal.lane)
+  while twin.now < tonight.now { twin.tick() }
+  twin
+}
+
+fn places(shown: Display, ink: Ink) -> List<Int> {
+  shown.dots().filter(dot => dot.ink == ink).map(dot => dot.x)
+}
+
+test "at any width, a trace and each sketch of it appear just where they would for interference" (
+  seed: Int,
+  columns: Columns,
+) {
+  var nights = nights_of(seed)
+  for edit tonight in nights {
+    lines = tonight.schedule.passes.map(pass => some(pass.prediction(0))) + [none]
+    for index, trace in copy tonight.traces {
+      while tonight.now < trace.signal.rise { tonight.tick() }
+      twin = with_interference_for(trace, tonight)
+      straight = Display.top_of(twin, 0, columns, sketch.beside(twin.traces[0].signal, none))
+      for line in lines {
+        likeness = sketch.beside(trace.signal, line)
+        shown = Display.top_of(tonight, index, columns, likeness)
+        expect shown.selected_column() == straight.selected_column()
+        for (drawn, ink) in [(trace.signal, Ink.selected), (likeness.signal, Ink.sketched)] {
+          is_in_a_fade = drawn.strength_at(tonight.now) is none
+          expect places(shown, ink) == if is_in_a_fade { [] } else { places(straight, ink) }
+        }
+      }
+    }
+  }
+}
+
+// The test above takes the frequencies as they're dealt, and this one looks at the dealing too.
+test "no column gets more than its share of interference, or of craft" {
+  set_time_limit(120s)
+  columns = each(80, 81, 97, 120, 200)
+  var appeared = Tally {}
+  for_each_trace(0, (tonight, index) => {
+    appeared.add(tonight.traces[index], Display.top_of(tonight, index, columns).selected_column())
+  })
+
+  // Of a season's 39 traces, 11 are interference. Chance is allowed four standard deviations.
+  share = 11.0 / 39.0
+  for column in Set.of(appeared.ground + appeared.craft) {
+    ground = F64(appeared.ground.count(each => each == column))
+    total = ground + F64(appeared.craft.count(each => each == column))
+    expect (ground - total * share).abs() <= 4.0 * (total * share * (1.0 - share)).sqrt()
+  }
 }
