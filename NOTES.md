@@ -26,6 +26,8 @@
     height or fade before the season is.
 12. **A new season is a clean start.** One that n starts is just the one that I'd get by running the
     program with its seed. Nothing of the old season carries over.
+13. **Where a trace appears across the display tells me nothing of what it is,** at any width, and
+    nor does how far from it a sketch starts. Only how it goes on to slide and fade does.
 
 ## Other rules
 - One candidate keeps silent each night, so that the last trace can't be named by elimination. The
@@ -33,6 +35,8 @@
 - "Visibly" means that two ranges of pass time are 4 s apart, or that a range of height or tumble
   starts a quarter above the other's end, or that just one craft tumbles.
 - Interference scores like any other trace, since a trace's worth would otherwise give it away.
+- A night's traces appear between 17.5 and 38.5 kHz, and over 1 kHz from where any other does. Every
+  sketch starts 2 kHz to the left of where its trace appeared.
 - A trace's worth starts at 300 when its letter appears, even in a fade, and falls by one each half
   second. A letter without dots is itself a clue.
 - A wrong name uses the trace up, and tightens nothing. Its verdict shows -300, what the trace was

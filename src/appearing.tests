@@ -76,7 +76,7 @@ type Columns = Int where 80 <= it <= 500
 // The same night, with nothing on the air but interference in that trace's place.
 fn with_interference_for(trace: Trace, tonight: Night) -> Night {
   var twin = Night.new(tonight.schedule)
-  twin.add_interference(trace.signal.rise, trace.signal.set, trace.signal.lane)
+  twin.add_interference(trace.signal.rise, trace.signal.set, trace.signal.start_hz)
   while twin.now < tonight.now { twin.tick() }
   twin
 }

@@ -90,7 +90,7 @@ fn insert_by_rise(edit traces: List<Trace>, trace: Trace) {
 }
 
 // Makes that candidate transmit as it passes.
-pub fn Night.add_craft(edit self, index: Size, lane: Int) {
+pub fn Night.add_craft(edit self, index: Size, start_hz: Int) {
   proved require not @traces.any(trace => trace.source == :craft(index))
 
   pass = @schedule.passes[index]
@@ -102,16 +102,16 @@ pub fn Night.add_craft(edit self, index: Size, lane: Int) {
 
   insert_by_rise(edit @traces, Trace {
     source: :craft(index),
-    signal: Signal.of_craft(motion, lane),
+    signal: Signal.of_craft(motion, start_hz),
   })
 }
 
-pub fn Night.add_interference(edit self, rise: Int, set: Int, lane: Int) {
+pub fn Night.add_interference(edit self, rise: Int, set: Int, start_hz: Int) {
   proved require rise < set
 
   insert_by_rise(edit @traces, Trace {
     source: :ground,
-    signal: Signal { lane, rise, set, motion: none },
+    signal: Signal { start_hz, rise, set, motion: none },
   })
 }
 

@@ -7,8 +7,8 @@ fn night_at(tick: Int) -> Night {
   var passes = Schedule.new()
   passes.add(Pass { craft, closest: Estimate { actual: 30, lean: 50 } })
   var night = Night.new(passes)
-  night.add_craft(0, 30)
-  night.add_interference(10, 100, 20)
+  night.add_craft(0, 30_000)
+  night.add_interference(10, 100, 20_000)
   for _ in 0..tick { night.tick() }
   night
 }

@@ -65,11 +65,11 @@ test "on the smallest screen, a trace on the air can only be its own name" (seed
 }
 
 // On a display of the size that it has in a window of 80 by 24.
-fn sighting_of(pass: Pass) -> Sighting {
+fn sighting_of(pass: Pass, start_hz: Int) -> Sighting {
   var alone = Schedule.new()
   alone.add(pass)
   var tonight = Night.new(alone), frame = Frame.new((44, 22))
-  tonight.add_craft(0, 30)
+  tonight.add_craft(0, start_hz)
   while tonight.now < tonight.traces[0].signal.set - ticks_to_spare { tonight.tick() }
   waterfall.draw(edit frame, tonight, 0)
   Sighting.of(Display { rows: screen.cells_of(frame) }, tonight.now)
@@ -83,7 +83,8 @@ test "no craft looks like any that may share its night, or like interference" {
   set_time_limit(120s)
   (height, tumble, lean) = (each(fleet.heights), each(fleet.tumbles), each(20, 80))
   pass = pass_at(60, height, tumble, lean)
-  (own, seen) = (pass.prediction(0), sighting_of(pass))
+  start_hz = 30_000 + 25 * each(0..20)  // anywhere across one dot
+  (own, seen) = (pass.prediction(0), sighting_of(pass, start_hz))
   expect seen.could_be(pass.prediction(5)) and not seen.is_straight()
   for second in 30..=90 {
     for km in 200..=1800 by 10 {

@@ -41,10 +41,13 @@ pub spec fn Season.follows(self, before: Season) -> Bool {
 pub fn Season.new(seed: Int) -> Season {
   claim result.earned() == 0 and result.tonight.is_unplayed()
 
-  var rng = random.new(seed)
+  var rng = random.new(seed), tuning = random.stream(seed, 1)
   craft = fleet.deal(edit rng)
   var to_come = List<Night>()
-  for crowding in sky.nights { to_come.push(sky.make_night(craft, crowding, edit rng)) }
+  for crowding in sky.nights {
+    to_come.push(sky.make_night(craft, crowding, edit rng, edit tuning))
+  }
+
   tonight = to_come.remove(0)
   Season { seed, past: [], tonight, to_come, fixes: List.filled(craft.size, 0) }
 }

@@ -10,9 +10,9 @@ pub const band_khz = 40.0
 // `tumble` in tenths of a second from fade to fade.
 pub data Motion { closest: Int, height: Int, tumble: Int? }
 
-// `lane` is the frequency, in kHz, at which it's heard while far off and approaching. It's on the
-// air from the tick `rise` until just before `set`. Interference has no motion.
-pub data Signal { lane: Int, rise: Int, set: Int, motion: Motion? }
+// It appears at the tick `rise`, at the frequency `start_hz` whatever its motion, and is on the air
+// until just before `set`. Interference has no motion.
+pub data Signal { start_hz: Int, rise: Int, set: Int, motion: Motion? }
 
 // Orbits run this much faster than real ones, so that a pass takes under a minute.
 const time_scale = 14.0
@@ -23,10 +23,10 @@ const shift_khz_per_km_per_second = 0.9
 // A higher craft is over the horizon for longer. These are the seconds on each side of its closest.
 pub fn seconds_in_view(height: Int) -> Int { 16 + height / 125 }
 
-pub fn Signal.of_craft(motion: Motion, lane: Int) -> Signal {
+pub fn Signal.of_craft(motion: Motion, start_hz: Int) -> Signal {
   half = seconds_in_view(motion.height)
   Signal {
-    lane,
+    start_hz,
     rise: (motion.closest - half) * ticks_per_second,
     set: (motion.closest + half) * ticks_per_second,
     motion,
@@ -40,13 +40,18 @@ fn Motion.seconds_past_closest(self, tick: F64) -> F64 {
 }
 
 // The Doppler shift follows the part of the craft's speed that's along the line of sight.
-pub fn Signal.khz_at(self, tick: F64) -> F64 {
-  motion = @motion else return F64(@lane)
-  height = F64(motion.height)
+fn Motion.shift_khz_at(self, tick: F64) -> F64 {
+  height = F64(@height)
   speed = (earth_gravity / (earth_radius_km + height)).sqrt()
-  along_track = speed * time_scale * motion.seconds_past_closest(tick)
+  along_track = speed * time_scale * @seconds_past_closest(tick)
   receding = speed * along_track / along_track.hypot(height)
-  F64(@lane) - shift_khz_per_km_per_second * (speed + receding)
+  -shift_khz_per_km_per_second * receding
+}
+
+pub fn Signal.khz_at(self, tick: F64) -> F64 {
+  start_khz = F64(@start_hz) / 1000.0
+  motion = @motion else return start_khz
+  start_khz + (motion.shift_khz_at(tick) - motion.shift_khz_at(F64(@rise)))
 }
 
 // From 0 to 1. A tumbler's antenna points at the station, and goes quiet, once in each period.

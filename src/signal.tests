@@ -1,7 +1,7 @@
 import ./fleet
 
 fn passing(height: Int, tumble: Int? = none) -> Signal {
-  Signal.of_craft(Motion { closest: 50, height, tumble }, 30)
+  Signal.of_craft(Motion { closest: 50, height, tumble }, 30_000)
 }
 
 // A model that only knows where the craft is: its distance in km, at a real second after closest.
@@ -19,10 +19,10 @@ fn km_per_second(height: F64, second: F64) -> F64 {
 test "the frequency follows the rate at which the craft's distance changes" {
   height = each(fleet.heights)
   signal = passing(height)
-  far_off = km_per_second(F64(height), -1_000_000.0)
+  at_rise = km_per_second(F64(height), F64(signal.rise - 100) * 7.0)
   for tick in signal.rise..signal.set {
     rate = km_per_second(F64(height), F64(tick - 100) * 7.0)
-    expect (signal.khz_at(F64(tick)) - (30.0 - 0.9 * (rate - far_off))).abs() < 0.001
+    expect (signal.khz_at(F64(tick)) - (30.0 - 0.9 * (rate - at_rise))).abs() < 0.001
   }
 }
 
@@ -68,7 +68,7 @@ test "a steady craft is heard from its rise to its set, and at no other time" {
 }
 
 test "interference stays straight and unbroken" {
-  signal = Signal { lane: 22, rise: 10, set: 100, motion: none }
+  signal = Signal { start_hz: 22_000, rise: 10, set: 100, motion: none }
   for tick in 10..100 {
     expect signal.khz_at(F64(tick)) == 22.0 and signal.strength_at(tick) is not none
   }

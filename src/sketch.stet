@@ -6,7 +6,7 @@ import ./signal { Motion, Signal }
 // `window` is the predicted pass time, in seconds.
 pub data Sketch { signal: Signal, window: Range? }
 
-const offset_khz = 2
+const offset_hz = 2000
 
 spec fn is_middle_of(value: Int, range: Range) -> Bool {
   -1 <= (value - range.low) - (range.high - value) <= 1
@@ -39,7 +39,7 @@ pub fn beside(heard: Signal, predicted: Prediction?) -> Sketch {
   })
 
   Sketch {
-    signal: Signal { ..heard, lane: heard.lane - offset_khz, motion },
+    signal: Signal { ..heard, start_hz: heard.start_hz - offset_hz, motion },
     window: predicted?.closest,
   }
 }
@@ -50,7 +50,7 @@ pub proof fn hides_the_truth(heard: Signal, other: Motion?, predicted: Predictio
 }
 
 test "a sketch is of the middle of the catalog's ranges" {
-  heard = Signal { lane: 30, rise: 10, set: 90, motion: none }
+  heard = Signal { start_hz: 30_000, rise: 10, set: 90, motion: none }
   line = Prediction {
     closest: Range { low: 20, high: 44 },
     height: Range { low: 300, high: 540 },
@@ -58,11 +58,12 @@ test "a sketch is of the middle of the catalog's ranges" {
   }
 
   expect beside(heard, line).signal == Signal {
-    lane: 28,
+    start_hz: 28_000,
     rise: 10,
     set: 90,
     motion: Motion { closest: 32, height: 420, tumble: 32 },
   }
 
-  expect beside(heard, none) == Sketch { signal: Signal { ..heard, lane: 28 }, window: none }
+  expect beside(heard, none)
+    == Sketch { signal: Signal { ..heard, start_hz: 28_000 }, window: none }
 }

@@ -21,8 +21,13 @@ pub const nights = [
 // Late enough that even the highest craft rises after the night has begun.
 const first_pass_second = 30
 
-// Each trace has a frequency of its own to start from, in kHz, with room below it to slide.
+// Each trace has a lane of its own to start in, with room below it to slide. These are their
+// middles, in kHz.
 const lanes: List<Int> = [18, 20, 22, 24, 26, 28, 30, 32, 34, 36, 38]
+
+// A trace starts anywhere within this of its lane's middle. If that were always at a column's edge,
+// every craft would cross into the next column at once, and interference wouldn't.
+const lane_reach_hz = 500
 
 // The ticks of quiet before the first trace.
 const lead_in = 3
@@ -42,7 +47,8 @@ fn make_schedule(craft: [Craft], spacing: Int, edit rng: Rng) -> Schedule {
   planned
 }
 
-pub fn make_night(craft: [Craft], crowding: Crowding, edit rng: Rng) -> Night {
+// `tuning` only places each trace within its lane, and all else comes from `rng`.
+pub fn make_night(craft: [Craft], crowding: Crowding, edit rng: Rng, edit tuning: Rng) -> Night {
   claim result.is_unplayed()
 
   // Fixes are kept by position, so a craft has the same one every night.
@@ -50,14 +56,15 @@ pub fn make_night(craft: [Craft], crowding: Crowding, edit rng: Rng) -> Night {
   claim every index, pass in result.schedule.passes { pass.craft == craft[index] }
 
   var made = Night.new(make_schedule(craft[..crowding.candidates], crowding.spacing, edit rng))
-  var free_lanes = rng.sample(lanes, lanes.size)
+  var free_starts = rng.sample(lanes, lanes.size)
+    .map(khz => khz * 1000 + tuning.between(-lane_reach_hz, lane_reach_hz - 1))
 
   // One candidate keeps silent, so that the last trace can't be named by elimination.
   silent = rng.below(crowding.candidates)
   for index in 0..crowding.candidates {
     invariant every trace in made.traces { trace.source is :craft(heard) and heard < index }
 
-    if index != silent { made.add_craft(index, free_lanes.remove(0)) }
+    if index != silent { made.add_craft(index, free_starts.remove(0)) }
   }
 
   // Interference comes among the passes, and lasts as long as one might.
@@ -66,7 +73,7 @@ pub fn make_night(craft: [Craft], crowding: Crowding, edit rng: Rng) -> Night {
   for _ in 0..crowding.interferers {
     rise = rng.between(max(earliest - crowding.spacing, 2), latest + crowding.spacing)
     set = rise + 2 * signal.seconds_in_view(fleet.heights[rng.below(fleet.heights.size)])
-    made.add_interference(rise * ticks_per_second, set * ticks_per_second, free_lanes.remove(0))
+    made.add_interference(rise * ticks_per_second, set * ticks_per_second, free_starts.remove(0))
   }
 
   while made.now < made.traces[0].signal.rise - lead_in { made.tick() }

@@ -1,7 +1,7 @@
 fn night_of(seed: Int, crowding: Crowding) -> Night {
-  var rng = random.new(seed)
+  var rng = random.new(seed), tuning = random.stream(seed, 1)
   craft = fleet.deal(edit rng)
-  make_night(craft, crowding, edit rng)
+  make_night(craft, crowding, edit rng, edit tuning)
 }
 
 test "every candidate but one is heard once, among the interference" (seed: Int) {
@@ -19,7 +19,10 @@ test "traces appear in order, soon after the start, each at its own frequency" (
     made = night_of(seed, crowding)
     expect made.traces.map(trace => trace.signal.rise).is_sorted()
     expect made.traces[0].signal.rise - made.now == 3
-    expect Set.of(made.traces.map(trace => trace.signal.lane)).size == made.traces.size
+
+    // A column of the smallest screen is 1 kHz wide, so no two start in the same one.
+    starts = made.traces.map(trace => trace.signal.start_hz).sorted()
+    for at in 1..starts.size { expect starts[at] - starts[at - 1] > 1000 }
   }
 }
 

@@ -323,7 +323,7 @@ test "a second name for a trace doesn't go to the next one" {
 fn Game.letters(self) -> Text { text_of(Screen.of(@state).rows[1][4..44]).replace(" ", "") }
 
 test "two traces in one column keep their letters on their own sides" {
-  // At 59 s, B is at 28 kHz and C is just to its right, at 28.7.
+  // At 59 s, B is at 28.1 kHz and C is just to its right, at 28.7.
   var game = Game.new(6)
   game.press(" ")
   game.wait(118 - game.state.season.tonight.now)

@@ -72,9 +72,11 @@ fn Plot.add_signal(edit self, heard: Signal, layer: Layer, ink: Layer) {
   for tick in @oldest()..=@now {
     strength = heard.strength_at(tick) else continue
 
-    // A fast slide crosses several dots in one tick.
-    from = @dot_at(heard.khz_at(F64(tick) + 0.5))
-    to = @dot_at(heard.khz_at(F64(tick) - 0.5))
+    // A fast slide crosses several dots in one tick. The first line shows none of it, so that a
+    // craft appears on the same dot as interference would.
+    reach = if tick == heard.rise { 0.0 } else { 0.5 }
+    from = @dot_at(heard.khz_at(F64(tick) + reach))
+    to = @dot_at(heard.khz_at(F64(tick) - reach))
     for x in from..max(to, from + 1) { @mark(x, tick, layer, ink, strength) }
   }
 }

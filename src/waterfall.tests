@@ -81,8 +81,8 @@ fn looks_different(a: Reading, b: Reading) -> Bool {
 fn last_night(seed: Int) -> Night { Season.new(seed).to_come[3] }
 
 // Where a pass is across the 78 dots.
-fn true_x(pass: Pass, lane: Int, tick: F64) -> F64 {
-  (F64(lane) - Orbit.of(pass).slide_at(tick)) * 78.0 / 40.0
+fn true_x(pass: Pass, heard: Signal, tick: F64) -> F64 {
+  (F64(heard.start_hz) / 1000.0 - Orbit.of(pass).slide_since(heard.rise, tick)) * 78.0 / 40.0
 }
 
 test "each drawn trace shows its own craft's pass time, height and tumble" (seed: Int) {
@@ -96,8 +96,8 @@ test "each drawn trace shows its own craft's pass time, height and tumble" (seed
         expect reading.slide >= 18
         for (tick, x) in dots_drawn(after_it_sets(tonight, index), index) {
           // The craft is at this dot at some time in this tick.
-          expect true_x(pass, trace.signal.lane, F64(tick) + 0.5) < F64(x + 1)
-          expect true_x(pass, trace.signal.lane, F64(tick) - 0.5) >= F64(x)
+          expect true_x(pass, trace.signal, F64(tick) + 0.5) < F64(x + 1)
+          expect true_x(pass, trace.signal, F64(tick) - 0.5) >= F64(x)
         }
 
         expect reading.rhythm == pass.craft.tumble.map(tumble => tumble.actual / 5)
@@ -156,13 +156,16 @@ fn dot_at(shown: Display, khz: F64) -> Int {
 
 // The dots that an orbit should leave while that trace is on the air. With none, they're straight.
 fn model_dots(shown: Display, now: Int, heard: Signal, orbit: Orbit?, ink: Ink) -> List<Dot> {
-  lane = F64(if ink is :sketched { heard.lane - 2 } else { heard.lane })
+  start = F64(if ink is :sketched { heard.start_hz - 2000 } else { heard.start_hz }) / 1000.0
   var dots = List<Dot>()
   for age in 0..shown.ticks_shown() {
     tick = now - age
     if not heard.rise <= tick < heard.set or orbit?.is_faded(tick) == true { continue }
-    left = dot_at(shown, lane - (orbit?.slide_at(F64(tick) + 0.5) else 0.0))
-    right = dot_at(shown, lane - (orbit?.slide_at(F64(tick) - 0.5) else 0.0))
+
+    // On its first line, anything is drawn as interference is.
+    sliding = if tick == heard.rise { none } else { orbit }
+    left = dot_at(shown, start - (sliding?.slide_since(heard.rise, F64(tick) + 0.5) else 0.0))
+    right = dot_at(shown, start - (sliding?.slide_since(heard.rise, F64(tick) - 0.5) else 0.0))
     for x in left..max(right, left + 1) { dots.push(Dot { age, x, ink }) }
   }
 
@@ -322,8 +325,8 @@ test "but for its slide, a steady craft looks just like interference until it's 
   passes = last_night(1).schedule
   craft = passes.passes.find_where(pass => pass.craft.tumble is none) else panic("three are steady")
   var passing = Night.new(passes), ground = Night.new(passes)
-  passing.add_craft(craft, 30)
-  ground.add_interference(passing.traces[0].signal.rise, passing.traces[0].signal.set, 30)
+  passing.add_craft(craft, 30_000)
+  ground.add_interference(passing.traces[0].signal.rise, passing.traces[0].signal.set, 30_000)
   selected: Size? = each(none, 0)
   while not passing.is_over() {
     expect styles_drawn(passing, selected) == styles_drawn(ground, selected)

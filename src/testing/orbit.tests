@@ -19,6 +19,10 @@ pub fn Orbit.slide_at(self, tick: F64) -> F64 {
   0.9 * speed * (1.0 + angle.sin())
 }
 
+pub fn Orbit.slide_since(self, rise: Int, tick: F64) -> F64 {
+  @slide_at(tick) - @slide_at(F64(rise))
+}
+
 // A tumbler is lost for the middle third of each turn, counted from its pass time.
 pub fn Orbit.is_faded(self, tick: Int) -> Bool {
   period = @tumble else return false
