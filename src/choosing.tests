@@ -1,6 +1,9 @@
 // These tests choose a trace and a name by their keys, and read the screen back.
 import ./testing/game { Game }
+import ./testing/play
 
+const up = "\x1b[A"
+const down = "\x1b[B"
 const right = "\x1b[C"
 const left = "\x1b[D"
 
@@ -44,4 +47,39 @@ test "a letter before the night does nothing, and A is selected for me when it a
   game.press("b ")
   game.wait_until(17)
   expect game.screen.contains("Trace A, since 17 s")
+}
+
+const letters = "abcdefghijkABCDEFGHIJK"
+const digits = "1234567890"
+
+type Choices = List<u8> where it.size <= 12
+
+test "any keys that choose do just the same in a pause, and the sidebar says the same of them" (
+  seed: Int,
+  choices: Choices,
+) {
+  set_time_limit(120s)
+  keys = [left, right, up, down] + (letters + digits).char_list().map(key => "{key}")
+  pause = each(" ", "q")
+  for state in play.listening_moments(seed) {
+    var listening = Game.of(state), paused = Game.of(state)
+    paused.press(pause)
+    for choice in choices {
+      listening.press(keys[choice % keys.size])
+      paused.press(keys[choice % keys.size])
+      expect paused.shown().below_catalog().first() == listening.shown().below_catalog().first()
+      expect not paused.screen.contains("kHz") and paused.ignores("\r")
+    }
+
+    paused.press(" ")
+    expect paused.state == listening.state and paused.screen == listening.screen
+  }
+}
+
+test "before a night and on a report, a letter or a sideways arrow does nothing" (seed: Int) {
+  for state in play.moments(seed).filter(state => state.phase() is not :listening) {
+    game = Game.of(state)
+    expect not game.screen.contains("a-k") and not game.screen.contains("is selected")
+    expect game.ignores(letters) and game.ignores(left) and game.ignores(right)
+  }
 }
