@@ -57,7 +57,10 @@
 - Letters that crowd each other move aside, but stay in their traces' order, which ← and → follow in
   play.
 - A night ends when every trace has been named or has set.
-- A pause stops the clock, covers the display and takes no names. So does a window that's too small.
+- A pause stops the clock, covers the display and takes no names. So does a window that's too small,
+  which takes no letters or digits either.
+- In a pause, letters and ← → select just as they do while I'm listening, the line of keys offers them,
+  and the sidebar shows what's selected. Before a night and on a report they do nothing.
 - The question "Press q again to quit" takes the place of the line of keys. Any other key withdraws
   it, even one with no job, and so does a paste. Time and resizing don't.
 - n or N starts a new season before a night, in a pause, on a report and on the last screen, where the

@@ -45,7 +45,7 @@ pub type App {
   // Nothing else raises a question, or withdraws it.
   claim every method except [ask, withdraw_question] { @question == old @question }
 
-pub type Phase = paused | listening | night_over | season_over
+pub type Phase = before_night | listening | paused | night_over | season_over
 
 pub fn App.new(seed: Int) -> App { App { season: Season.new(seed) } }
 
@@ -68,7 +68,7 @@ pub fn App.is_under_way(self) -> Bool {
 
 pub fn App.phase(self) -> Phase {
   if not @season.tonight.is_over() {
-    if @is_paused { :paused } else { :listening }
+    if not @has_started { :before_night } else if @is_paused { :paused } else { :listening }
   } else if @season.to_come.is_empty() {
     :season_over
   } else {
@@ -85,7 +85,7 @@ pub fn App.proceed(edit self) {
   }
 
   match @phase() {
-    :paused => (@has_started, @is_paused) = (true, false)
+    :before_night | :paused => (@has_started, @is_paused) = (true, false)
     :listening => @is_paused = true
     :night_over => {
       @season.begin_next_night()

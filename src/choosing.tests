@@ -20,8 +20,7 @@ test "a pause takes my letter as well as my digit, and still takes no name" {
   var game = listening_at(32)
   game.press(" b4")
   expect game.screen.contains("Trace B, since 30 s, worth 296") and not game.screen.contains("kHz")
-  expect game.keys_listed()
-    == "Space listen   a-k ←→ trace   0-9 ↑↓ look up a name   n new season   q quit"
+  expect game.keys_listed() == "Space listen   a-k ←→ trace   0-9 ↑↓ name   n new season   q quit"
   expect game.ignores("\r") and game.screen.contains("Score 0")
   game.press(" \r")
   expect game.screen.contains("B Juniper  right, +296") and game.state.season.tonight.is_open(0)

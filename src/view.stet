@@ -154,13 +154,16 @@ fn handle_game_keys(edit state: App) {
       for _ in 0..ticks_to_skip { state.tick() }
     }
 
+    if ui.is_pressed(:enter) { state.commit() }
+  }
+
+  if state.phase() is :listening | :paused {
     for trace in 0..state.season.tonight.traces.size {
       if is_letter_pressed(waterfall.letter(trace)) { state.select(trace) }
     }
 
     if ui.is_pressed(:left) { state.move_selection(:back) }
     if ui.is_pressed(:right) { state.move_selection(:forward) }
-    if ui.is_pressed(:enter) { state.commit() }
   }
 
   for name in state.names() {
@@ -174,11 +177,12 @@ fn handle_game_keys(edit state: App) {
 }
 
 table key_help(phase: app.Phase, can_open_logbook: Bool) -> Str {
-  :paused      | false => "Space listen   0-9 ↑↓ look up a name   n new season   q quit"
-  :paused      | true  => "Space listen   0-9 ↑↓ look up a name   l logbook   n new season   q quit"
-  :listening   | _     => "a-k ←→ trace   0-9 ↑↓ name   Enter commit   . skip 2 s   Space pause"
-  :night_over  | _     => "Space next night   l logbook   n new season   q quit"
-  :season_over | _     => "l logbook   n new season   q quit"
+  :before_night | false => "Space listen   0-9 ↑↓ look up a name   n new season   q quit"
+  :before_night | true  => "Space listen   0-9 ↑↓ look up a name   l logbook   n new season   q quit"
+  :listening    | _     => "a-k ←→ trace   0-9 ↑↓ name   Enter commit   . skip 2 s   Space pause"
+  :paused       | _     => "Space listen   a-k ←→ trace   0-9 ↑↓ name   n new season   q quit"
+  :night_over   | _     => "Space next night   l logbook   n new season   q quit"
+  :season_over  | _     => "l logbook   n new season   q quit"
 }
 
 const logbook_key_help =
@@ -211,7 +215,7 @@ fn layout(state: App) {
     () => {
       catalog.show(state)
       ui.label("")
-      if state.phase() is :listening { selection(state) }
+      if state.phase() is :listening | :paused { selection(state) }
       catalog.describe_pick(state)
       if state.phase() is :listening {
         ui.spacer()
@@ -262,7 +266,7 @@ fn main_pane(state: App) {
     :listening => ui.canvas(
       (edit frame) => waterfall.draw(edit frame, season.tonight, state.selected(), state.likeness())
     )
-    :paused => page(() => reports.briefing(season))
+    :before_night | :paused => page(() => reports.briefing(season))
     :night_over => page(() => reports.night_over(season))
     :season_over => page(() => {
       reports.night_over(season)

@@ -31,12 +31,12 @@ test "a pause stops the clock, covers the display and takes no names" {
   expect game.state.season == before and not game.screen.contains("kHz")
 }
 
-test "a pause hides the selected trace's line and the verdicts" {
+test "a pause shows the selected trace's line, and hides the verdicts" {
   var game = just_after_a_sets()
   game.press("b")
-  expect Screen.of(game.state).below_catalog().size == 2
+  [selection, _] = Screen.of(game.state).below_catalog() else panic("it has a verdict too")
   game.press(" ")
-  expect Screen.of(game.state).below_catalog().is_empty()
+  expect Screen.of(game.state).below_catalog() == [selection] and selection.starts_with("Trace B")
 }
 
 test "a window that's too small stops the clock, and two q's still quit" {
@@ -366,7 +366,7 @@ test "a right name, a wrong one, a right one and none add up to the night's poin
 test "the worst season is shown whole, and each night's first page gave warning" {
   var game = Game.new(3)
   while game.state.phase() is not :season_over {
-    if game.state.phase() is :paused {
+    if game.state.phase() is :before_night {
       expect game.screen.contains("A wrong name costs 300 points.")
       expect game.screen.contains("Leaving a trace unnamed is free.")
     }

@@ -23,7 +23,7 @@ pub fn moments(seed: Int) -> List<App> {
   loop {
     if state.phase() is not :listening or rng.below(60) == 0 { found.push(state) }
     match state.phase() {
-      :paused | :night_over => state.proceed()
+      :before_night | :paused | :night_over => state.proceed()
       :listening => {
         state.tick()
         act(edit state, edit rng)
