@@ -1,4 +1,5 @@
 // These tests choose a trace and a name by their keys, and read the screen back.
+import ./testing/display { Display }
 import ./testing/game { Game }
 import ./testing/play
 
@@ -46,6 +47,41 @@ test "a letter before the night does nothing, and A is selected for me when it a
   game.press("b ")
   game.wait_until(17)
   expect game.screen.contains("Trace A, since 17 s")
+}
+
+test "a letter that's too early selects nothing until its trace appears, and keeps my pick" {
+  var game = listening_at(33)
+  game.press("d1\r")
+  expect game.screen.contains("No trace is selected") and game.screen.contains("Score 0")
+  game.wait_until(36)
+  expect game.screen.contains("Trace D, since 36 s") and game.screen.contains("Kestrel should")
+  game.wait_until(40)
+  game.press("\r")
+  expect game.screen.contains("D Kestrel  right, +292")
+}
+
+test "a letter that tonight lacks looks just the same, and selects nothing until I choose another" {
+  var game = listening_at(33), early = listening_at(33)
+  game.press("k1\r")
+  early.press("d1\r")
+  expect game.shown() == early.shown()
+  game.wait_until(36)
+  expect game.screen.contains("No trace is selected") and game.screen.contains("Score 0")
+  game.press("a")
+  expect game.screen.contains("Trace A,")
+}
+
+test "a digit that isn't in the catalog leaves nothing picked, so Enter costs nothing" {
+  var game = Game.new(3)
+  game.press("3 ")
+  game.wait_until(24)
+  game.press("5")
+  expect game.shown().below_catalog() == ["Trace A, since 17 s, worth 286"]
+  expect not Display.of(game.shown()).dots().any(dot => dot.ink is :sketched)
+  expect game.ignores("\r") and game.screen.contains("Score 0")
+  game.wait_until(27)
+  game.press("2\r")
+  expect game.screen.contains("A Thimble  right, +280")
 }
 
 const letters = "abcdefghijkABCDEFGHIJK"
