@@ -145,6 +145,10 @@ pub fn App.tick(edit self) {
     }
   }
 
+  // A trace that was asked for early is selected when it appears, and the pick waits with it.
+  claim if old @chosen is some(index) and @season.tonight.is_open(index) { @selected() == index }
+  claim if (old self).selected() is none { @picked == old @picked }
+
   if @phase() is not :listening { return }
 
   was_selected = @selected()
@@ -158,11 +162,9 @@ pub fn App.tick(edit self) {
 }
 
 pub fn App.select(edit self, trace: Size) {
-  // Once the player has asked for a trace that they've seen, no other is left selected.
-  claim if @season.tonight.traces.get(trace) is some(wanted)
-      and wanted.signal.rise <= @season.tonight.now {
-    @selected() == if @season.tonight.is_open(trace) { some(trace) } else { none }
-  }
+  // Whatever trace the player asks for, no other is left selected, and the pick stays.
+  claim @selected() == if @season.tonight.is_open(trace) { some(trace) } else { none }
+  claim @chosen == trace and @picked == old @picked
 
   asked_for = @season.tonight.traces.get(trace) else return
   if asked_for.signal.rise <= @season.tonight.now { @chosen = trace }
@@ -176,9 +178,9 @@ pub fn App.move_selection(edit self, direction: Direction) {
 pub fn App.names(self) -> List<Name> { @season.tonight.names() }
 
 pub fn App.pick(edit self, name: Name) {
-  // Any of tonight's names can be picked, and no other.
+  // Any of tonight's names can be picked. Asking for any other leaves none picked.
   claim @picked == match name {
-    :craft(craft) if craft >= @season.tonight.schedule.passes.size => old @picked
+    :craft(craft) if craft >= @season.tonight.schedule.passes.size => none
     else => some(name)
   }
 

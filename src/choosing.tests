@@ -2,6 +2,7 @@
 import ./testing/display { Display }
 import ./testing/game { Game }
 import ./testing/play
+import ./testing/screen { text_of }
 
 const up = "\x1b[A"
 const down = "\x1b[B"
@@ -116,5 +117,45 @@ test "before a night and on a report, a letter or a sideways arrow does nothing"
     game = Game.of(state)
     expect not game.screen.contains("a-k") and not game.screen.contains("is selected")
     expect game.ignores(letters) and game.ignores(left) and game.ignores(right)
+  }
+}
+
+// These two go by the keys, since a claim on App says nothing of a key that never reaches it.
+test "a letter selects its own trace while that's open, and until then tells nothing of it" (
+  seed: Int,
+  choice: u8,
+) {
+  set_time_limit(120s)
+  (trace, pause) = (Size(choice % 11), each("", " "))
+  for state in play.listening_moments(seed) {
+    var game = Game.of(state), twin = Game.of(state)
+    game.press("{pause}{letters.char_list()[choice % 22]}{pause}")
+    twin.press("k")
+    rise = state.season.tonight.traces.get(trace)?.signal.rise else Int.max_value()
+    for _ in 0..4 {
+      tonight = game.state.season.tonight
+      expect game.state.selected() == if tonight.is_open(trace) { some(trace) } else { none }
+      if tonight.now < rise { expect game.screen == twin.screen }
+      if tonight.now < rise or tonight.is_open(trace) { expect game.state.picked == state.picked }
+      game.press("...")
+      twin.press("...")
+    }
+  }
+}
+
+test "on any screen but the logbook, a digit marks its own line of the catalog, or none" (
+  seed: Int,
+  choice: u8,
+) {
+  digit = digits.char_list()[choice % 10]
+  for state in play.moments(seed) {
+    var game = Game.of(state)
+    if state.phase() is :listening and choice % 20 < 10 { game.press(" ") }
+    game.press("{up}{digit}")
+    shown = game.shown()
+    for position in 0..=shown.candidates() {
+      line = shown.catalog_row(position)
+      expect line[0].style.reverse == text_of(line).starts_with("{digit} ")
+    }
   }
 }
