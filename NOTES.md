@@ -16,7 +16,9 @@
 4. **Earlier is better.** A right name earns more the sooner I give it.
 5. **The catalog never lies.** The truth is inside every range that it shows.
 6. **A right name pays off.** It tightens that craft's predictions, and no other craft's.
-7. **A name goes to the trace that I chose,** or to none if I'm too late.
+7. **A name goes to the trace that I chose,** or to none if I'm too early or too late. While I'm
+   listening or in a pause, a letter from a to k never leaves another trace selected, nor a digit
+   another name picked.
 8. **No single key ends the game,** Ctrl-C aside, whenever I press it.
 9. **The logbook is faithful.** It draws a trace dot for dot as it was heard at that moment, or would
    have been had the night gone on.
@@ -50,9 +52,13 @@
   player is told what it was, and that craft is dimmed in the catalog.
 - If the selected trace sets, or I type the letter of one that has set or been named, nothing is
   selected until I choose another, so a late name goes nowhere.
-- The night's first trace is selected for me. After a commit, so is the oldest open one, or else the
-  next to appear.
-- A letter or a digit that hasn't been shown tonight does nothing.
+- The night's first trace is selected for me, unless I've already typed another letter. After
+  a commit, so is the oldest open one, or else the next to appear.
+- A letter from a to k whose trace hasn't appeared leaves nothing selected, until I choose another or
+  that trace appears. Then it's selected, and my pick is kept. Until then, the screen doesn't tell
+  whether tonight has such a trace.
+- A digit that isn't in tonight's catalog leaves nothing picked, before a night and on a report too.
+  In the logbook, a letter or a digit that its night lacks does nothing.
 - Where the selected trace shares a cell with another, or with the sketch, only it is shown.
 - Letters that crowd each other move aside, but stay in their traces' order, which ← and → follow in
   play.

@@ -11,8 +11,8 @@ import ./stepping { Direction, neighbor }
 pub type Question = quit | new_season
 
 // Each night starts paused, so that there's time to read the catalog. `chosen` is the trace that
-// the next name is meant for. It's kept after that trace sets, so that a late name can't go to
-// another. `logbook` is there while it's open.
+// the next name is meant for. It may have set, be yet to appear or not be tonight's at all, so that
+// a name that's late, early or mistyped can't go to another. `logbook` is there while it's open.
 pub type App {
   pub readonly season: Season,
   pub readonly has_started: Bool = false,
@@ -156,7 +156,7 @@ pub fn App.tick(edit self) {
   tonight = @season.tonight
   if @chosen is none {
     @chosen = tonight.traces.find_where(trace => trace.signal.rise == tonight.now)
-  } else if @selected() != was_selected {
+  } else if was_selected is not none and @selected() is none {
     @picked = none
   }
 }
@@ -166,8 +166,7 @@ pub fn App.select(edit self, trace: Size) {
   claim @selected() == if @season.tonight.is_open(trace) { some(trace) } else { none }
   claim @chosen == trace and @picked == old @picked
 
-  asked_for = @season.tonight.traces.get(trace) else return
-  if asked_for.signal.rise <= @season.tonight.now { @chosen = trace }
+  @chosen = trace
 }
 
 // Selects the next open trace across the display.
@@ -186,7 +185,7 @@ pub fn App.pick(edit self, name: Name) {
 
   names = @names()
   prove if name is :craft(craft) and craft < names.size - 1 { names[craft] == name }
-  if names.has(name) { @picked = name }
+  @picked = if names.has(name) { name } else { none }
 }
 
 pub fn App.move_pick(edit self, direction: Direction) {

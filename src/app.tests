@@ -45,9 +45,10 @@ test "a name that comes just too late doesn't go to another trace" {
 
 test "only tonight's candidates and open traces can be chosen" {
   var app = with_two_open()
+  app.pick(:ground)
   app.pick(:craft(4))
   app.select(3)
-  expect app.picked is none and app.selected() == 0
+  expect app.picked is none and app.selected() is none
 }
 
 test "the pick and the selection go round" {
@@ -70,7 +71,7 @@ fn would_name(app: App) -> List<Size> {
   app.open_traces().filter(index => not after.season.tonight.is_open(index))
 }
 
-test "however late a name comes, it goes to the trace that the player has in mind, or to none" (
+test "however early or late a name comes, it goes to the trace that the player has in mind, or to none" (
   seed: Int,
 ) {
   var app = App.new(seed), rng = random.new(seed), in_mind: Size? = none
@@ -82,11 +83,9 @@ test "however late a name comes, it goes to the trace that the player has in min
 
     match rng.below(100) {
       0 | 1 => {
-        letter = rng.below(app.season.tonight.traces.size)
+        letter = rng.below(11)
         app.select(letter)
-        if app.season.tonight.traces[letter].signal.rise <= app.season.tonight.now {
-          in_mind = letter
-        }
+        in_mind = letter
       }
       2 => {
         app.move_selection(:forward)

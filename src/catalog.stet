@@ -7,6 +7,9 @@ import ./night { Name, Night }
 import ./schedule { Prediction }
 import ./signal { Motion }
 
+// Every name that has a digit, whether or not it's in tonight's catalog.
+pub const keyed_names = List.filled_by(9, craft => Name.craft(craft)) + [Name.ground]
+
 pub fn key_of(name: Name) -> Char {
   match name {
     :craft(craft) => Char(u8('1' + craft))

@@ -16,6 +16,7 @@ const min_rows = 24
 const sidebar_columns = 35
 const verdicts_shown = 4
 const ticks_to_skip = 4
+const trace_keys = 11  // a to k, however few traces tonight has
 const question_style = Style { bold: true, color: :yellow }
 
 spec fn is_same_game(a: App, b: App) -> Bool {
@@ -158,7 +159,7 @@ fn handle_game_keys(edit state: App) {
   }
 
   if state.phase() is :listening | :paused {
-    for trace in 0..state.season.tonight.traces.size {
+    for trace in 0..trace_keys {
       if is_letter_pressed(waterfall.letter(trace)) { state.select(trace) }
     }
 
@@ -166,7 +167,7 @@ fn handle_game_keys(edit state: App) {
     if ui.is_pressed(:right) { state.move_selection(:forward) }
   }
 
-  for name in state.names() {
+  for name in catalog.keyed_names {
     if ui.is_pressed(:char(catalog.key_of(name))) { state.pick(name) }
   }
 

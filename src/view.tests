@@ -269,15 +269,18 @@ test "each key selects or picks what's shown beside it" {
   var game = Game.new(3)
   game.press(" ................")
   expect game.screen.lines()[1].words().list()[1..5] == ["A", "D", "C", "B"]
-  for (key, trace) in [("b", 1), ("\x1b[C", 0), ("C", 2), ("\x1b[D", 3), ("e", 3)] {
+  for (key, trace) in [("b", 1), ("\x1b[C", 0), ("C", 2), ("\x1b[D", 3)] {
     game.press(key)
     expect game.state.selected() == trace
   }
 
-  for (key, row) in [("3", 2), ("\x1b[A", 1), ("0", 4), ("\x1b[B", 0), ("5", 0)] {
+  for (key, row) in [("3", 2), ("\x1b[A", 1), ("0", 4), ("\x1b[B", 0)] {
     game.press(key)
     expect game.state.picked == game.state.names()[row]
   }
+
+  game.press("e5")
+  expect game.state.selected() is none and game.state.picked is none
 }
 
 test "each night starts paused, with nothing selected or picked" {
