@@ -147,6 +147,21 @@ test "n for no, at the question of quitting, doesn't lose the season, and nor do
   expect game.keys_listed() == question and game.screen.contains("Score 299")
 }
 
+test "n for no on the last screen keeps my rank and logbook, and it takes two more to lose them" {
+  var game = Game.new(3)
+  game.let_season_run()
+  game.press("qn")
+  expect game.screen.contains("Your rank: Static Collector") and game.keys_listed() == question
+  game.press("l")
+  expect game.screen.contains("Truth") and not game.screen.contains(question)
+  game.press("ln")
+  expect game.screen.contains("use --seed 3") and game.keys_listed() == question
+  game.press("N")
+  expect game.is_as_opened_with(4)
+  game.press("n")
+  expect game.is_as_opened_with(5)
+}
+
 test "a window that's too small hides that question, and takes no answer to it" {
   var game = stopped_under_way()
   game.press("n")
