@@ -52,12 +52,8 @@ pub fn App.new(seed: Int) -> App { App { season: Season.new(seed) } }
 // The season with the next seed. It's made just as main makes the first, so nothing carries over.
 pub fn App.next_season(self) -> App { App.new(@season.seed.checked_add(1) else 0) }
 
-// A season is at stake once a night has been started, for as long as a trace is yet to be settled.
-pub spec fn App.has_season_to_lose(self) -> Bool {
-  (@has_started or @season.past.size > 0)
-    and (@season.to_come.size > 0
-      or any trace in @season.tonight.traces { not trace.is_settled(@season.tonight.now) })
-}
+// A season is at stake once a night has been started, and its results still are when it's over.
+pub spec fn App.has_season_to_lose(self) -> Bool { @has_started or @season.past.size > 0 }
 
 // From the season's first Space until its last night is over.
 pub fn App.is_under_way(self) -> Bool {

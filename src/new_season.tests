@@ -203,6 +203,26 @@ test "n is offered just where it works, and one press never ends a season that's
   }
 }
 
+// Any ASCII key but Ctrl-C, which is allowed to quit at once.
+type Key = u8 where it < 128 and it != 3
+
+test "from the first Space on, no one key takes away the season, even at another key's question" (
+  seed: Int,
+  key: Key,
+) {
+  set_time_limit(120s)
+  moments = play.moments(seed)
+  for state in moments[1..] + play.logbook_moments(seed).last_items(3) {
+    for pressed in Set.of([Char(key), 'n', 'N', 'q', 'Q']) {
+      var game = Game.of(state)
+      game.press(if pressed.lower_ascii() == 'q' { "n" } else { "q" })
+      game.press("{pressed}")
+      expect not game.session.has_quit() and game.state.season.seed == seed
+      expect game.state.season.finished_nights().starts_with(state.season.finished_nights())
+    }
+  }
+}
+
 test "the new season's clock keeps its own beat, whenever n was pressed" {
   var game = Game.new(3), opened = Game.new(4)
   game.session.advance(each(0ms, 100ms, 400ms, 1250ms))
