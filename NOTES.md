@@ -1,10 +1,7 @@
 # Notes
 
 ## Open questions
-- Should one n be enough to give up a season that's under way? The ticket for n says that it works in
-  a pause, on a report and before any night. But rule 8 was made after one slip lost a season, and
-  that ticket doesn't lift it. So here a first n asks, and a second starts the new season. On the very
-  first screen and on the last there's no game to end, and one n is enough.
+None.
 
 ## Rules that must always hold
 1. **A trace is honest.** It's drawn from its own craft's pass time, height and tumble. A close pass
@@ -19,7 +16,8 @@
 7. **A name goes to the trace that I chose,** or to none if I'm too early or too late. While I'm
    listening or in a pause, a letter from a to k never leaves another trace selected, nor a digit
    another name picked.
-8. **No single key ends the game,** Ctrl-C aside, whenever I press it.
+8. **No single key ends the game,** Ctrl-C aside, whenever I press it. From a season's first Space
+   on, none takes away the season or its results.
 9. **The logbook is faithful.** It draws a trace dot for dot as it was heard at that moment, or would
    have been had the night gone on.
 10. **The logbook only looks.** Nothing that I do in it changes a name, the score, the clock or a
@@ -72,9 +70,9 @@
 - n or N starts a new season before a night, in a pause, on a report and on the last screen, where the
   line of keys offers it. It does nothing while I'm listening, in the logbook or in a small window.
 - A new season's seed is one more than the present one's, and after 9223372036854775807 comes 0.
-- A season is under way from its first Space until its last night is over. Then a first n only shows
-  "Press n again for a new season", which stands and is withdrawn as the question of quitting is. A q
-  or an n withdraws the other's question, and never answers it.
+- One n is enough only before a season's first Space. After that, and on the last screen too, a first n
+  only shows "Press n again for a new season", which stands and is withdrawn as the question of
+  quitting is. A q or an n withdraws the other's question, and never answers it.
 - A night that q has paused stays paused until Space, even if the window was too small at the time.
 - The logbook opens on a report, and on the page before any night but the first, where the line of
   keys offers it. A night has started at the first Space, even if it's paused before the clock moves.

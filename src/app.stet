@@ -55,11 +55,11 @@ pub fn App.next_season(self) -> App { App.new(@season.seed.checked_add(1) else 0
 // A season is at stake once a night has been started, and its results still are when it's over.
 pub spec fn App.has_season_to_lose(self) -> Bool { @has_started or @season.past.size > 0 }
 
-// From the season's first Space until its last night is over.
-pub fn App.is_under_way(self) -> Bool {
+// From the season's first Space on.
+pub fn App.has_season_begun(self) -> Bool {
   claim result == @has_season_to_lose()
 
-  (@has_started or not @season.past.is_empty()) and not @season.is_over()
+  @has_started or not @season.past.is_empty()
 }
 
 pub fn App.phase(self) -> Phase {

@@ -25,9 +25,11 @@ fn after_a_season() -> Game {
   game
 }
 
-test "n on the last screen opens the next seed's season, with nothing left of the old one" {
+test "a second n on the last screen opens the next seed's season, with nothing left of the old one" {
   var game = after_a_season()
   expect game.keys_listed() == "l logbook   n new season   q quit"
+  game.press(each("n", "N"))
+  expect game.keys_listed() == question and game.screen.contains("Your rank")
   game.press(each("n", "N"))
   expect game.screen.contains("Night 1: press Space to listen")
   expect game.shown().title_bar() == "Name That Passing Satellite Night 1 of 5 20 s Score 0"
@@ -38,7 +40,7 @@ test "n on the last screen opens the next seed's season, with nothing left of th
 
 test "the new season has its own score, logbook and seed, and leads on to the next" {
   var game = after_a_season()
-  game.press("n ")
+  game.press("nn ")
   game.wait_until(37)
   game.press("b3\r")
   expect game.shown().title_bar().ends_with("37 s Score 290")
@@ -54,7 +56,7 @@ test "the new season has its own score, logbook and seed, and leads on to the ne
   game.press("l ")
   game.let_season_run()
   expect game.screen.contains("To hear it again, use --seed 4")
-  game.press("N")
+  game.press("NN")
   expect game.shown().second() == 12 and game.catalog_line(0) == "1 Kestrel 57-81 410-650 1.5-3.9"
   expect game.is_as_opened_with(5)
 }
@@ -102,21 +104,22 @@ test "any other seed is followed by one more, even below zero" {
 }
 
 // Seed 3, stopped at one of the places where there's a season to lose.
-fn stopped_under_way() -> Game {
+fn stopped_with_a_season() -> Game {
   var game = Game.new(3)
   game.press(
     each(
-      "  ",                       // a pause before the clock has moved
-      " .2\r.1 ",                 // a pause after a right name
-      " .2\r{".".repeat(40)}",    // the first report
-      " .2\r{".".repeat(40)} 5",  // the page before night 2
+      "  ",                             // a pause before the clock has moved
+      " .2\r.1 ",                       // a pause after a right name
+      " .2\r{".".repeat(40)}",          // the first report
+      " .2\r{".".repeat(40)} 5",        // the page before night 2
+      " {".".repeat(120)} ".repeat(5),  // the last screen
     )
   )
   game
 }
 
-test "while a season is under way, one n only asks, and a second starts the new one" {
-  var game = stopped_under_way()
+test "once a season has begun, one n only asks, and a second starts the new one" {
+  var game = stopped_with_a_season()
   before = copy game.screen
   game.press(each("n", "N"))
   expect game.keys_listed() == question and game.screen.lines()[..23] == before.lines()[..23]
@@ -128,7 +131,7 @@ test "while a season is under way, one n only asks, and a second starts the new 
 
 // These are Esc, Ctrl-N, Alt-N, the keypad's 5 and a pasted n.
 test "any other key withdraws that question, so the next n asks again" {
-  var game = stopped_under_way()
+  var game = stopped_with_a_season()
   before = copy game.state
   game.press("n")
   game.press(each("w", "\x1b", "\x0e", "\x1bn", "\x1b[E", "\x1b[200~n\x1b[201~"))
@@ -163,7 +166,7 @@ test "n for no on the last screen keeps my rank and logbook, and it takes two mo
 }
 
 test "a window that's too small hides that question, and takes no answer to it" {
-  var game = stopped_under_way()
+  var game = stopped_with_a_season()
   game.press("n")
   before = copy game.state
   game.session.resize((60, 20))
@@ -174,7 +177,7 @@ test "a window that's too small hides that question, and takes no answer to it" 
   expect game.keys_listed() == question
 }
 
-test "n is offered just where it works, and one press never ends a season that's under way" (
+test "n is offered just where it works, and one press never ends a season that has begun" (
   seed: Int,
 ) {
   set_time_limit(120s)
@@ -188,7 +191,7 @@ test "n is offered just where it works, and one press never ends a season that's
     }
 
     expect game.keys_listed().ends_with("   n new season   q quit")
-    if 0 < index < moments.size - 1 {
+    if index > 0 {
       game.press("n")
       expect game.state.season == state.season and game.keys_listed() == question
     }

@@ -96,7 +96,7 @@ fn handle_input(edit state: App) {
   }
 
   if state.logbook is none and state.phase() is not :listening and is_letter_pressed('N') {
-    if state.is_under_way() and state.question is not some(:new_season) {
+    if state.has_season_begun() and state.question is not some(:new_season) {
       state.ask(:new_season)
     } else {
       state = state.next_season()
