@@ -30,7 +30,11 @@ fn main() {
   wait_for(terminal, edit screen, "2 Thimble   26-50   270-510 6.8-9.2")
   terminal.add(" ".bytes)
   wait_for(terminal, edit screen, "Trace A")
-  terminal.add("2\r".bytes)
+  terminal.add(" k".bytes)
+  wait_for(terminal, edit screen, "No trace is selected")
+  terminal.add("a".bytes)
+  wait_for(terminal, edit screen, "Trace A")
+  terminal.add(" 35\r2\r".bytes)
   wait_for(terminal, edit screen, "2 Thimble   30-46   320-480 7.2-8.8")
   terminal.add(".".repeat(40).bytes)
   wait_for(terminal, edit screen, "Moth kept silent")
