@@ -210,6 +210,9 @@ pub fn App.commit(edit self) {
   // The clock is stopped in a pause, so no name can be given then.
   claim if old @is_paused { @season == old @season }
 
+  // With nothing selected or nothing picked, even a choice that's waiting for its trace is kept.
+  claim if (old self).selected() is none or old @picked is none { self == old self }
+
   // Otherwise the selected trace, if it's open, gets the picked name. No other trace gets one.
   spec before = old @season.tonight
   claim @season.tonight.now == before.now and @season.tonight.traces.size == before.traces.size
