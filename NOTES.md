@@ -1,7 +1,9 @@
 # Notes
 
 ## Open questions
-None.
+- Should letters and digits choose in a window that's too small? Rule 7 speaks of listening and of a
+  pause, and such a window shows no catalog or sidebar. So here it takes neither, and what I'd chosen
+  before is still chosen when the window is large enough again.
 
 ## Rules that must always hold
 1. **A trace is honest.** It's drawn from its own craft's pass time, height and tumble. A close pass
@@ -50,8 +52,8 @@ None.
   player is told what it was, and that craft is dimmed in the catalog.
 - If the selected trace sets, or I type the letter of one that has set or been named, nothing is
   selected until I choose another, so a late name goes nowhere.
-- The night's first trace is selected for me, unless I've already typed another letter. After
-  a commit, so is the oldest open one, or else the next to appear.
+- The night's first trace is selected for me, unless I've already typed another letter. After a
+  commit, so is the oldest open one, or else the next to appear.
 - A letter from a to k whose trace hasn't appeared leaves nothing selected, until I choose another or
   that trace appears. Then it's selected, and my pick is kept. Until then, the screen doesn't tell
   whether tonight has such a trace.
@@ -61,8 +63,7 @@ None.
 - Letters that crowd each other move aside, but stay in their traces' order, which ← and → follow in
   play.
 - A night ends when every trace has been named or has set.
-- A pause stops the clock, covers the display and takes no names. So does a window that's too small,
-  which takes no letters or digits either.
+- A pause stops the clock, covers the display and takes no names. So does a window that's too small.
 - In a pause, letters and ← → select just as they do while I'm listening, the line of keys offers them,
   and the sidebar shows what's selected. Before a night and on a report they do nothing.
 - The question "Press q again to quit" takes the place of the line of keys. Any other key withdraws
