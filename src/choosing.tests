@@ -1,4 +1,5 @@
 // These tests choose a trace and a name by their keys, and read the screen back.
+import ./app { App }
 import ./testing/display { Display }
 import ./testing/game { Game }
 import ./testing/play
@@ -88,6 +89,11 @@ test "a digit that isn't in the catalog leaves nothing picked, so Enter costs no
 const letters = "abcdefghijkABCDEFGHIJK"
 const digits = "1234567890"
 
+// Every third one, from all through the season, since each key takes a whole screen to draw.
+fn some_moments(seed: Int) -> List<App> {
+  play.listening_moments(seed).chunks(3).map(three => three[0])
+}
+
 type Choices = List<u8> where it.size <= 12
 
 test "any keys that choose do just the same in a pause, and the sidebar says the same of them" (
@@ -97,7 +103,7 @@ test "any keys that choose do just the same in a pause, and the sidebar says the
   set_time_limit(120s)
   keys = [left, right, up, down] + (letters + digits).char_list().map(key => "{key}")
   pause = each(" ", "q")
-  for state in play.listening_moments(seed) {
+  for state in some_moments(seed) {
     var listening = Game.of(state), paused = Game.of(state)
     paused.press(pause)
     for choice in choices {
@@ -127,7 +133,7 @@ test "a letter selects its own trace while that's open, and until then tells not
 ) {
   set_time_limit(120s)
   (trace, pause) = (Size(choice % 11), each("", " "))
-  for state in play.listening_moments(seed) {
+  for state in some_moments(seed) {
     var game = Game.of(state), twin = Game.of(state)
     game.press("{pause}{letters.char_list()[choice % 22]}{pause}")
     twin.press("k")
