@@ -1,10 +1,5 @@
 # Notes
 
-## Open questions
-- Should letters and digits choose in a window that's too small? Rule 7 speaks of listening and of a
-  pause, and such a window shows no catalog or sidebar. So here it takes neither, and what I'd chosen
-  before is still chosen when the window is large enough again.
-
 ## Rules that must always hold
 1. **A trace is honest.** It's drawn from its own craft's pass time, height and tumble. A close pass
    bends sharply, a tumbler fades in rhythm, and interference stays straight.
@@ -63,7 +58,8 @@
 - Letters that crowd each other move aside, but stay in their traces' order, which ← and → follow in
   play.
 - A night ends when every trace has been named or has set.
-- A pause stops the clock, covers the display and takes no names. So does a window that's too small.
+- A pause stops the clock, covers the display and takes no names. So does a window that's too small,
+  which also takes no letters, digits or arrows, so my earlier choice stands.
 - In a pause, letters and ← → select just as they do while I'm listening, the line of keys offers them,
   and the sidebar shows what's selected. Before a night and on a report they do nothing.
 - The question "Press q again to quit" takes the place of the line of keys. Any other key withdraws
