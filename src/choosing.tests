@@ -86,6 +86,63 @@ test "a digit that isn't in the catalog leaves nothing picked, so Enter costs no
   expect game.screen.contains("A Thimble  right, +280")
 }
 
+test "a window that's too small takes no letters, digits or arrows, and my choice stands" {
+  var game = listening_at(33)
+  game.press("2")
+  game.session.resize((60, 20))
+  game.press("b4{right}{down}")
+  game.session.resize((80, 24))
+  game.press("")
+  expect game.screen.contains("Trace A,") and game.screen.contains("Thimble should appear")
+  game.press("\r")
+  expect game.screen.contains("A Thimble  right, +268")
+}
+
+test "with nothing selected, an arrow starts from its own side of the display" {
+  (arrow, letter) = each((right, "C"), (left, "B"))
+  var game = listening_at(33)
+  expect text_of(Display.of(game.shown()).letters()).replace(" ", "") == "CAB"
+  game.press("k{arrow}")
+  expect game.screen.contains("Trace {letter},")
+}
+
+test "an arrow gives up waiting for a trace that I asked for early" {
+  var game = listening_at(33)
+  game.press("d{right}")
+  expect game.screen.contains("Trace C,")
+  game.wait_until(36)
+  expect game.screen.contains("Trace C,") and game.state.season.tonight.is_open(3)
+}
+
+test "with nothing picked, an arrow starts from its own end of the catalog" {
+  (arrow, description) = each((down, "Kestrel should appear"), (up, "Ground stays straight"))
+  var game = listening_at(33)
+  game.press("35")
+  expect game.state.picked is none
+  game.press(arrow)
+  expect game.screen.contains(description)
+}
+
+test "a letter and a digit before any trace wait for that one, and A is selected after it" {
+  var game = Game.new(3)
+  game.press(" b4")
+  game.wait_until(17)
+  expect game.screen.contains("No trace is selected")
+  game.wait_until(30)
+  expect game.screen.contains("Trace B,")
+  game.press("\r")
+  expect game.screen.contains("B Juniper  right, +300") and game.screen.contains("Trace A,")
+}
+
+test "a letter that one night lacks doesn't keep the next night's A from being selected" {
+  var game = listening_at(33)
+  game.press("k")
+  game.wait_until(88)
+  game.press("  ")
+  game.wait_until(20)
+  expect game.screen.contains("Night 2 of 5") and game.screen.contains("Trace A, since 20 s")
+}
+
 const letters = "abcdefghijkABCDEFGHIJK"
 const digits = "1234567890"
 

@@ -53,3 +53,10 @@ test "it says so if there's no terminal" {
   Terminal.attached = false
   expect main() == 1 and Log.lines.any(line => line.contains("can't use the terminal"))
 }
+
+test "a seed that isn't an integer, or is out of range, is refused" {
+  (seed, problem) = each(("x", "has to be an integer"), ("9223372036854775808", "is out of range"))
+  Env.arguments = ["--seed", seed]
+  expect main() == 2 and Stdout.out.is_empty()
+  expect Log.lines == ["satellites: --seed {problem} (see --help)"]
+}

@@ -77,4 +77,11 @@ test "each seed keeps its catalog, times, letters and right names" {
   expect fnv.hash_32(dealt) == 3_564_039_427
 }
 
+test "a craft has the earlier letter when interference appears in the same second" {
+  second_night = Season.new(7).to_come[0]
+  expect second_night.traces[..2].map(trace => (trace.source, trace.signal.rise / 2))
+    == [(Name.craft(1), 11), (Name.ground, 11)]
+  expect second_night.schedule.passes[1].craft.name == "Thimble"
+}
+
 expect sky.nights.size <= estimate.max_fixes

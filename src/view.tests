@@ -157,6 +157,14 @@ test "quick pauses don't hold the clock still" {
   expect game.state.season.tonight.now == start + 5
 }
 
+test "a skip stops at the end of the night" {
+  var game = Game.new(3)
+  game.press(" ")
+  game.wait_until(87)
+  game.press(".")
+  expect game.screen.contains("Night 1: 0 of 4 right") and game.shown().second() == 88
+}
+
 test "the title bar shows the night, the clock and all the points so far" (seed: Int) {
   for state in play.moments(seed) {
     nights = state.season.past + [state.season.tonight]
