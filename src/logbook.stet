@@ -1,5 +1,6 @@
 // A look back over the finished nights. It holds its own copy of them, so it can neither change the
 // season nor see a night that isn't over.
+import ./choice { Choice }
 import ./night { Name, Night, Trace }
 import ./schedule { Prediction }
 import ./season { Season }
@@ -27,14 +28,7 @@ pub type Logbook {
     @nights == old @nights and @is_season_over == old @is_season_over
   }
 
-pub type Action =
-  | select(Size)
-  | move_selection(Direction)
-  | pick(Name)
-  | move_pick(Direction)
-  | wind(Direction)
-  | wind_to_call
-  | turn_page(Direction)
+pub type Action = choose(Choice) | wind(Direction) | wind_to_call | turn_page(Direction)
 
 // The trace that there's most to learn from.
 fn first_to_study(logged: Night) -> Size {
@@ -89,10 +83,10 @@ fn Logbook.select(edit self, page: Size, index: Size) {
 pub fn Logbook.apply(edit self, action: Action) {
   spec before = old self
   claim match action {
-    :select(index) if index < before.night().traces.size =>
+    :choose(:select(index)) if index < before.night().traces.size =>
       @page == before.page and @selected == index and @is_fresh()
-    :move_selection(_) => @page == before.page and @is_fresh()
-    :pick(_) | :move_pick(_) => self == Logbook { ..before, picked: @picked }
+    :choose(:move_selection(_)) => @page == before.page and @is_fresh()
+    :choose(:pick(_) | :move_pick(_)) => self == Logbook { ..before, picked: @picked }
     :wind(_) => self == Logbook { ..before, moment: @moment }
     :wind_to_call if before.trace().call is some(call) => self
       == Logbook { ..before, moment: call.at, picked: call.name }
@@ -102,11 +96,12 @@ pub fn Logbook.apply(edit self, action: Action) {
   }
 
   match action {
-    :select(index) => if index < @night().traces.size { @select(@page, index) }
-    :move_selection(direction) =>
+    :choose(:select(index)) => if index < @night().traces.size { @select(@page, index) }
+    :choose(:move_selection(direction)) =>
       @select(@page, (@selected + direction.step).floor_mod(@night().traces.size))
-    :pick(name) => if @night().names().has(name) { @picked = name }
-    :move_pick(direction) => @picked = neighbor(@night().names(), @picked, direction) else @picked
+    :choose(:pick(name)) => if @night().names().has(name) { @picked = name }
+    :choose(:move_pick(direction)) =>
+      @picked = neighbor(@night().names(), @picked, direction) else @picked
     :wind(direction) => {
       wanted = @moment + direction.step * ticks_to_wind
       @moment = wanted.clamp(@trace().signal.rise, last_moment(@trace()))

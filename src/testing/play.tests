@@ -40,10 +40,10 @@ pub fn listening_moments(seed: Int) -> List<App> {
 fn random_action(edit rng: Rng) -> Action {
   direction = Direction.all[rng.below(2)]
   match rng.below(12) {
-    0 => :select(rng.below(11))
-    1 => :move_selection(direction)
-    2 => :pick(:craft(rng.below(9)))
-    3 => :move_pick(direction)
+    0 => :choose(:select(rng.below(11)))
+    1 => :choose(:move_selection(direction))
+    2 => :choose(:pick(:craft(rng.below(9))))
+    3 => :choose(:move_pick(direction))
     4 => :wind_to_call
     5 => :turn_page(direction)
     else => :wind(direction)
