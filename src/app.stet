@@ -10,25 +10,30 @@ import ./stepping { Direction, neighbor }
 // What a first press of a key has asked for, and a second would do.
 pub type Question = quit | new_season
 
-// Each night starts paused, so that there's time to read the catalog. `chosen` is the trace that
+// Each night waits for Space, so that there's time to read the catalog.
+pub type Phase = before_night | listening | paused | night_over | season_over
+
+// `chosen` is the trace that
 // the next name is meant for. It may have set, be yet to appear or not be tonight's at all, so that
 // a name that's late, early or mistyped can't go to another. `logbook` is there while it's open.
 pub type App {
   pub readonly season: Season,
-  pub readonly has_started: Bool = false,
-  pub readonly is_paused: Bool = true,
+  pub readonly phase: Phase = :before_night,
   pub readonly chosen: Size? = none,
   pub readonly picked: Name? = none,
   pub readonly question: Question? = none,
   pub readonly logbook: Logbook? = none,
 }
   claim every method { @season.follows(old @season) }
+  // A report is shown just when the night is over, and the last one just when the season is.
+  claim (@phase is :night_over | :season_over) == @season.tonight.is_over()
+  claim (@phase is :season_over) == @season.is_over()
   // Only Space starts a night, and until then no name is given.
-  claim every method except [proceed] { @has_started == old @has_started }
-  claim @has_started or (@is_paused and @season.tonight.is_unplayed())
+  claim every method except [proceed] { (@phase is :before_night) == (old @phase is :before_night) }
+  claim if @phase is :before_night { @season.tonight.is_unplayed() }
   // The logbook is never open during a night, and holds just the nights that are over.
   claim if @logbook is some(book) {
-    (@season.tonight.is_over() or not @has_started)
+    (@season.tonight.is_over() or @phase is :before_night)
       and book.nights == @season.finished_nights()
       and book.is_season_over == @season.is_over()
   }
@@ -45,31 +50,21 @@ pub type App {
   // Nothing else raises a question, or withdraws it.
   claim every method except [ask, withdraw_question] { @question == old @question }
 
-pub type Phase = before_night | listening | paused | night_over | season_over
-
 pub fn App.new(seed: Int) -> App { App { season: Season.new(seed) } }
 
 // The season with the next seed. It's made just as main makes the first, so nothing carries over.
 pub fn App.next_season(self) -> App { App.new(@season.seed.checked_add(1) else 0) }
 
 // A season is at stake once a night has been started, and its results still are when it's over.
-pub spec fn App.has_season_to_lose(self) -> Bool { @has_started or @season.past.size > 0 }
+pub spec fn App.has_season_to_lose(self) -> Bool {
+  @phase is not :before_night or @season.past.size > 0
+}
 
 // From the season's first Space on.
 pub fn App.has_season_begun(self) -> Bool {
   claim result == @has_season_to_lose()
 
-  @has_started or not @season.past.is_empty()
-}
-
-pub fn App.phase(self) -> Phase {
-  if not @season.tonight.is_over() {
-    if not @has_started { :before_night } else if @is_paused { :paused } else { :listening }
-  } else if @season.to_come.is_empty() {
-    :season_over
-  } else {
-    :night_over
-  }
+  @phase is not :before_night or not @season.past.is_empty()
 }
 
 // Starts, pauses or resumes the night, or moves on to the next one.
@@ -77,15 +72,15 @@ pub fn App.proceed(edit self) {
   proved require @logbook is none
 
   claim if not (old @season.tonight).is_over() {
-    self == App { ..old self, has_started: true, is_paused: not old @is_paused }
+    self == App { ..old self, phase: if old @phase is :listening { :paused } else { :listening } }
   }
 
-  match @phase() {
-    :before_night | :paused => (@has_started, @is_paused) = (true, false)
-    :listening => @is_paused = true
+  match @phase {
+    :before_night | :paused => @phase = :listening
+    :listening => @phase = :paused
     :night_over => {
       @season.begin_next_night()
-      (@has_started, @is_paused, @chosen, @picked) = (false, true, none, none)
+      (@phase, @chosen, @picked) = (:before_night, none, none)
     }
     :season_over => {}
   }
@@ -94,9 +89,9 @@ pub fn App.proceed(edit self) {
 // q and n are next to the traces' letters, so the first press only pauses and asks, and a slip
 // doesn't end the season.
 pub fn App.ask(edit self, question: Question) {
-  claim @question == question and @phase() is not :listening
+  claim @question == question and @phase is not :listening
 
-  if @phase() is :listening { @is_paused = true }
+  if @phase is :listening { @phase = :paused }
   @question = question
 }
 
@@ -104,7 +99,11 @@ pub fn App.withdraw_question(edit self) { @question = none }
 
 // The logbook is shut from the start of a night until it's over, pauses included.
 pub fn App.can_open_logbook(self) -> Bool {
-  @season.tonight.is_over() or (not @has_started and not @season.past.is_empty())
+  match @phase {
+    :before_night => not @season.past.is_empty()
+    :listening | :paused => false
+    :night_over | :season_over => true
+  }
 }
 
 pub fn App.open_logbook(edit self) {
@@ -126,10 +125,21 @@ fn App.open_traces(self) -> List<Size> {
   @season.tonight.traces_where(trace => trace.is_open(@season.tonight.now))
 }
 
+// A tick or a name can end the night.
+fn phase_after_listening(season: Season) -> Phase {
+  if season.is_over() {
+    :season_over
+  } else if season.tonight.is_over() {
+    :night_over
+  } else {
+    :listening
+  }
+}
+
 pub fn App.tick(edit self) {
   // The clock moves just while the player is listening, and it names nothing.
   spec before = old @season.tonight
-  claim @season.tonight.now == before.now + if old @is_paused or before.is_over() { 0 } else { 1 }
+  claim @season.tonight.now == before.now + if old @phase is :listening { 1 } else { 0 }
   claim @season.tonight.traces == before.traces
 
   // If the selected trace sets, Enter has nothing to commit.
@@ -145,10 +155,11 @@ pub fn App.tick(edit self) {
   claim if old @chosen is some(index) and @season.tonight.is_open(index) { @selected() == index }
   claim if (old self).selected() is none { @picked == old @picked }
 
-  if @phase() is not :listening { return }
+  if @phase is not :listening { return }
 
   was_selected = @selected()
   @season.tick()
+  @phase = phase_after_listening(@season)
   tonight = @season.tonight
   if @chosen is none {
     @chosen = tonight.traces.find_where(trace => trace.signal.rise == tonight.now)
@@ -208,7 +219,7 @@ pub fn App.likeness(self) -> Sketch? {
 
 pub fn App.commit(edit self) {
   // The clock is stopped in a pause, so no name can be given then.
-  claim if old @is_paused { @season == old @season }
+  claim if old @phase is not :listening { @season == old @season }
 
   // With nothing selected or nothing picked, even a choice that's waiting for its trace is kept.
   claim if (old self).selected() is none or old @picked is none { self == old self }
@@ -218,7 +229,7 @@ pub fn App.commit(edit self) {
   claim @season.tonight.now == before.now and @season.tonight.traces.size == before.traces.size
   claim every i, trace in before.traces {
     @season.tonight.traces[i].call == match old @picked {
-      some(name) if old @chosen == i and trace.is_open(before.now) and not old @is_paused =>
+      some(name) if old @chosen == i and trace.is_open(before.now) and old @phase is :listening =>
         some(Call { name, at: before.now })
       else => trace.call
     }
@@ -227,16 +238,17 @@ pub fn App.commit(edit self) {
   // The score rises by that trace's worth at this moment if the name is right, and falls by 300 if
   // it's wrong. A name that goes nowhere costs nothing.
   claim @season.earned() - (old @season).earned() == match (old @chosen, old @picked) {
-    (some(i), some(name)) if before.is_open(i) and not old @is_paused => {
+    (some(i), some(name)) if before.is_open(i) and old @phase is :listening => {
       trace = before.traces[i]
       if name == trace.source { 300 - (before.now - trace.signal.rise) } else { -300 }
     }
     else => 0
   }
 
-  if @is_paused { return }
+  if @phase is not :listening { return }
   (some(trace), some(name)) = (@selected(), @picked) else return
   @season.commit(trace, name)
+  @phase = phase_after_listening(@season)
   (@chosen, @picked) = (@open_traces().first(), none)
 }
 

@@ -75,9 +75,9 @@ test "however early or late a name comes, it goes to the trace that the player h
   seed: Int,
 ) {
   var app = App.new(seed), rng = random.new(seed), in_mind: Size? = none
-  while app.phase() is not :season_over {
-    if app.phase() is :night_over { in_mind = none }
-    while app.phase() is not :listening { app.proceed() }
+  while app.phase is not :season_over {
+    if app.phase is :night_over { in_mind = none }
+    while app.phase is not :listening { app.proceed() }
     open = app.open_traces()
     expect would_name(app) == open.filter(index => in_mind == index)
 

@@ -40,7 +40,7 @@ test "a letter withdraws the question of quitting, and selects" {
   var game = listening_at(33)
   game.press("qc")
   expect game.screen.contains("Trace C,") and not game.screen.contains("Press q again")
-  expect game.state.phase() is :paused
+  expect game.state.phase is :paused
 }
 
 test "a letter before the night does nothing, and A is selected for me when it appears" {
@@ -176,7 +176,7 @@ test "any keys that choose do just the same in a pause, and the sidebar says the
 }
 
 test "before a night and on a report, a letter or a sideways arrow does nothing" (seed: Int) {
-  for state in play.moments(seed).filter(state => state.phase() is not :listening) {
+  for state in play.moments(seed).filter(state => state.phase is not :listening) {
     game = Game.of(state)
     expect not game.screen.contains("a-k") and not game.screen.contains("is selected")
     expect game.ignores(letters) and game.ignores(left) and game.ignores(right)
@@ -213,7 +213,7 @@ test "on any screen but the logbook, a digit marks its own line of the catalog, 
   digit = digits.char_list()[choice % 10]
   for state in play.moments(seed) {
     var game = Game.of(state)
-    if state.phase() is :listening and choice % 20 < 10 { game.press(" ") }
+    if state.phase is :listening and choice % 20 < 10 { game.press(" ") }
     game.press("{up}{digit}")
     shown = game.shown()
     for position in 0..=shown.candidates() {

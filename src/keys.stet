@@ -22,7 +22,7 @@ pub fn handle(edit state: App, event: tui.Event, has_room: Bool) {
   spec was_asking_to_quit = old state.question is some(:quit)
   claim (ui.quit called) == (was_q and was_asking_to_quit)
   claim if event is :key(..) { (state.question is some(:quit)) == was_q }
-  claim if was_q and not was_asking_to_quit { state.phase() is not :listening }
+  claim if was_q and not was_asking_to_quit { state.phase is not :listening }
 
   // Only an n starts a new season, or leaves the question of one standing.
   spec was_n = event == :key(:char('n'), :plain) or event == :key(:char('N'), :plain)
@@ -57,7 +57,7 @@ fn press_n(edit state: App, has_room: Bool) {
   }
 
   is_answer = state.question is some(:new_season)
-  if not has_room or state.logbook is not none or state.phase() is :listening {
+  if not has_room or state.logbook is not none or state.phase is :listening {
     // It has no job here, so like any other key it only withdraws the question of quitting.
     if state.question is some(:quit) { state.withdraw_question() }
   } else if is_answer or not state.has_season_begun() {
@@ -83,7 +83,7 @@ fn press_in_game(edit state: App, key: tui.Key) {
 
 // A name can be looked up on any screen, but a trace can only be selected during its night.
 fn choose(edit state: App, choice: Choice) {
-  is_during_night = state.phase() is :listening | :paused
+  is_during_night = state.phase is :listening | :paused
   match choice {
     :select(trace) => if is_during_night { state.select(trace) }
     :move_selection(direction) => if is_during_night { state.move_selection(direction) }

@@ -35,7 +35,7 @@ fn after_a_mixed_night() -> Game {
 
 fn Game.name_each_trace_as_it_appears(edit self) {
   @press(" ")
-  while @state.phase() is :listening {
+  while @state.phase is :listening {
     if @state.selected() is some(trace) { @press("{@right_key(trace)}\r") } else { @wait(1) }
   }
 }
@@ -44,7 +44,7 @@ test "l does nothing before the first night, or from starting a night until it's
   var game = Game.new(3)
   l = each("l", "L")
   expect game.ignores(l) and not game.screen.contains("logbook")
-  while game.state.phase() is not :season_over {
+  while game.state.phase is not :season_over {
     // The first pause comes before the clock has moved.
     for keys in [" ", " ", " .....", " ", " q", "w"] {
       game.press(keys)
@@ -91,7 +91,8 @@ test "before the next night it shows the last one, and closing it leaves my pick
   game.press("q")
   expect game.keys_listed() == "Press q again to quit" and game.screen.contains("Logbook")
   game.press(escape)
-  expect game.screen.contains("Night 2: press Space to listen") and not game.state.has_started
+  expect game.screen.contains("Night 2: press Space to listen")
+    and game.state.phase is :before_night
   expect game.keys_listed()
     == "Space listen   0-9 ↑↓ look up a name   l logbook   n new season   q quit"
   expect game.screen.contains("Tin Owl should appear")
@@ -288,7 +289,7 @@ test "the whole display has the dots that it had in play, with that trace and it
   moments = play.moments(seed)
   var game = Game.of(moments[moments.size - 1])
   game.press("l")
-  for state in moments.filter(state => state.phase() is :listening) {
+  for state in moments.filter(state => state.phase is :listening) {
     trace = state.selected() else continue
     if not game.look_up(state.season.past.size, trace, state.season.tonight.now) { continue }
     var heard = Game.of(state)
@@ -304,7 +305,7 @@ test "a night's catalog is the one that was shown before it, and its fixes the o
   seed: Int,
 ) {
   moments = play.moments(seed)
-  openings = moments.filter(state => not state.has_started).map(state => Screen.of(state))
+  openings = moments.filter(state => state.phase is :before_night).map(state => Screen.of(state))
   closings = moments.filter(state => state.season.tonight.is_over()).map(state => Screen.of(state))
   for state in play.logbook_moments(seed) {
     book = state.logbook else panic("the logbook is open")
@@ -324,7 +325,7 @@ test "a night's catalog is the one that was shown before it, and its fixes the o
     }
 
     // The page before the night describes a pick from the ranges of that time.
-    var opening = Game.of(moments.filter(each => not each.has_started)[book.page])
+    var opening = Game.of(moments.filter(each => each.phase is :before_night)[book.page])
     opening.press("{catalog.key_of(book.picked)}")
     expect notes(shown).join("\n").contains(notes(opening.shown()).join("\n"))
   }
@@ -358,7 +359,7 @@ test "every page tells of a finished night, in full, and keeps the truth until t
     expect lines.last() == "{silent[0].craft.name} kept silent"
 
     expect lines.first_where(line => line.starts_with("Truth")) == match trace.source {
-      :craft(craft) if state.phase() is :season_over =>
+      :craft(craft) if state.phase is :season_over =>
         some(truth_of(Orbit.of(logged.schedule.passes[craft])))
       else => none
     }

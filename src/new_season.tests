@@ -44,7 +44,7 @@ test "the new season has its own score, logbook and seed, and leads on to the ne
   game.wait_until(37)
   game.press("b3\r")
   expect game.shown().title_bar().ends_with("37 s Score 290")
-  while game.state.phase() is :listening { game.press(".") }
+  while game.state.phase is :listening { game.press(".") }
   expect game.screen.contains("Thimble kept silent")
 
   game.press("l")
@@ -185,7 +185,7 @@ test "n is offered just where it works, and one press never ends a season that h
   next_seed = if seed == 9223372036854775807 { 0 } else { seed + 1 }
   for index, state in moments {
     var game = Game.of(state)
-    if state.phase() is :listening {
+    if state.phase is :listening {
       expect not game.screen.contains("new season") and game.ignores("nN")
       game.press(" ")
     }

@@ -51,8 +51,8 @@ test "on the smallest screen, a trace on the air can only be its own name" (seed
 
   // Nothing is named, so the catalog stays at its roughest on all five nights.
   var state = App.new(seed), judged = 0
-  while state.phase() is not :season_over {
-    if state.phase() is :listening { state.tick() } else { state.proceed() }
+  while state.phase is not :season_over {
+    if state.phase is :listening { state.tick() } else { state.proceed() }
     for index, trace in copy state.season.tonight.traces {
       if state.season.tonight.now != trace.signal.set - ticks_to_spare { continue }
       state.select(index)

@@ -15,7 +15,7 @@ pub type Season {
   pub readonly fixes: List<Size>,
 }
   claim every earlier in @past { earlier.is_over() }
-  claim every later in @to_come { later.is_unplayed() }
+  claim every later in @to_come { later.is_unplayed() and not later.is_over() }
   // A craft has one fix for each night on which it was named right.
   claim every craft, count in @fixes {
     count
@@ -39,7 +39,7 @@ pub spec fn Season.follows(self, before: Season) -> Bool {
 }
 
 pub fn Season.new(seed: Int) -> Season {
-  claim result.earned() == 0 and result.tonight.is_unplayed()
+  claim result.earned() == 0 and result.tonight.is_unplayed() and not result.tonight.is_over()
 
   var rng = random.new(seed), tuning = random.stream(seed, 1)
   craft = fleet.deal(edit rng)
@@ -101,7 +101,7 @@ pub fn Season.commit(edit self, trace: Size, name: Name) {
 }
 
 pub fn Season.begin_next_night(edit self) {
-  require @tonight.is_over() and not @to_come.is_empty()
+  proved require @tonight.is_over() and not @to_come.is_empty()
 
   // The night's scores are put away as they stand, and its fixes are kept.
   claim @past == old @past + [old @tonight] and @fixes == old @fixes

@@ -49,7 +49,7 @@ fn make_schedule(craft: [Craft], spacing: Int, edit rng: Rng) -> Schedule {
 
 // `tuning` only places each trace within its lane, and all else comes from `rng`.
 pub fn make_night(craft: [Craft], crowding: Crowding, edit rng: Rng, edit tuning: Rng) -> Night {
-  claim result.is_unplayed()
+  claim result.is_unplayed() and not result.is_over()
 
   // Fixes are kept by position, so a craft has the same one every night.
   claim result.schedule.passes.size == crowding.candidates

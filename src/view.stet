@@ -19,11 +19,7 @@ const verdicts_shown = 4
 const question_style = Style { bold: true, color: :yellow }
 
 spec fn is_same_game(a: App, b: App) -> Bool {
-  a.season == b.season
-    and a.has_started == b.has_started
-    and a.is_paused == b.is_paused
-    and a.chosen == b.chosen
-    and a.picked == b.picked
+  a.season == b.season and a.phase == b.phase and a.chosen == b.chosen and a.picked == b.picked
 }
 
 // This runs again after every key or timer, so the state only changes inside a handler.
@@ -32,7 +28,7 @@ pub fn show(edit state: App) {
   // starts a new season. That takes an n while the player isn't listening, and keeps nothing.
   claim state.season.follows(old state.season)
     or (keys.press_n called
-      and (old state).phase() is not :listening
+      and (old state).phase is not :listening
       and keys.is_next_season(state, old state))
 
   // The harm to rule out: one key ends the game, by quitting or by replacing its season.
@@ -90,16 +86,16 @@ fn layout(state: App) {
     () => {
       catalog.show(state)
       ui.label("")
-      if state.phase() is :listening | :paused { selection(state) }
+      if state.phase is :listening | :paused { selection(state) }
       catalog.describe_pick(state)
-      if state.phase() is :listening {
+      if state.phase is :listening {
         ui.spacer()
         latest_verdicts(season.tonight)
       }
     },
   )
 
-  line_of_keys(state, keys.help(state.phase(), state.can_open_logbook()))
+  line_of_keys(state, keys.help(state.phase, state.can_open_logbook()))
 }
 
 // The display has the same size as in play, or a trace would have other dots.
@@ -137,7 +133,7 @@ fn line_of_keys(state: App, help: Str) {
 // The display is covered in a pause, or a trace could be studied for free.
 fn main_pane(state: App) {
   season = state.season
-  match state.phase() {
+  match state.phase {
     :listening => ui.canvas(
       (edit frame) => waterfall.draw(edit frame, season.tonight, state.selected(), state.likeness())
     )

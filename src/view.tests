@@ -72,15 +72,15 @@ test "the player is told at once what a trace was" {
   while not game.state.season.tonight.is_open(1) { game.press(".") }
   game.press("b3\r")
   expect game.screen.contains("-300: you said Moth")
-  while game.state.phase() is :listening { game.press(".") }
+  while game.state.phase is :listening { game.press(".") }
   expect game.screen.contains("Night 1: 1 of 4 right, -1 points")
   expect game.screen.count("set without a name") == 2
 }
 
 test "a whole season can be played by its keys, and nothing is cut off" {
   var game = Game.new(each(1, 2))
-  while game.state.phase() is not :season_over {
-    if game.state.phase() is not :listening {
+  while game.state.phase is not :season_over {
+    if game.state.phase is not :listening {
       game.press(" ")
     } else if game.state.season.tonight.traces.find_where(
       trace => trace.is_open(game.state.season.tonight.now)
@@ -294,7 +294,7 @@ test "each key selects or picks what's shown beside it" {
 test "each night starts paused, with nothing selected or picked" {
   var game = Game.new(1)
   game.press(" ")
-  while game.state.phase() is :listening { game.press(".....") }
+  while game.state.phase is :listening { game.press(".....") }
   game.press("1 ")
   expect game.screen.contains("Night 2: press Space to listen")
   expect game.state.selected() is none and game.state.picked is none
@@ -376,13 +376,13 @@ test "a right name, a wrong one, a right one and none add up to the night's poin
 
 test "the worst season is shown whole, and each night's first page gave warning" {
   var game = Game.new(3)
-  while game.state.phase() is not :season_over {
-    if game.state.phase() is :before_night {
+  while game.state.phase is not :season_over {
+    if game.state.phase is :before_night {
       expect game.screen.contains("A wrong name costs 300 points.")
       expect game.screen.contains("Leaving a trace unnamed is free.")
     }
 
-    if game.state.phase() is not :listening {
+    if game.state.phase is not :listening {
       game.press(" ")
     } else if game.state.selected() is some(trace) {
       // Kestrel and Thimble are as long as any name.
@@ -427,7 +427,7 @@ test "one q on the last screen leaves the score and the rank in view" {
 test "while listening, one q pauses and a second quits, in either case" {
   var game = Game.new(1)
   game.press(each(" q", " Q"))
-  expect game.state.phase() is :paused and not game.session.has_quit()
+  expect game.state.phase is :paused and not game.session.has_quit()
   game.press(each("q", "Q"))
   expect game.session.has_quit()
 }
@@ -435,11 +435,11 @@ test "while listening, one q pauses and a second quits, in either case" {
 test "Space withdraws the question and resumes, so the next q asks again" {
   var game = Game.new(3)
   game.press(" q")
-  expect game.state.phase() is :paused and game.screen.contains(question)
+  expect game.state.phase is :paused and game.screen.contains(question)
   game.press(" ")
-  expect game.state.phase() is :listening and not game.screen.contains(question)
+  expect game.state.phase is :listening and not game.screen.contains(question)
   game.press("q")
-  expect game.state.phase() is :paused and game.screen.contains(question)
+  expect game.state.phase is :paused and game.screen.contains(question)
   expect not game.session.has_quit()
 }
 
@@ -451,7 +451,7 @@ test "in a window that's too small, q pauses the night and asks" {
   expect game.screen.contains(question) and not game.session.has_quit()
   game.session.resize((80, 24))
   game.wait(5)
-  expect game.state.phase() is :paused and game.screen.contains(question)
+  expect game.state.phase is :paused and game.screen.contains(question)
 }
 
 test "on the last screen, q asks and a second quits, however small the window" {
@@ -502,7 +502,7 @@ test "on any screen, the game ends at the second q in a row, and the first only 
         expect game.session.has_quit() == was_q_last
         if was_q_last { break }
         was_q_last = true
-        if twin.state.phase() is :listening { twin.state.proceed() }
+        if twin.state.phase is :listening { twin.state.proceed() }
         twin.state.withdraw_question()
         twin.press("")
       } else {
@@ -512,7 +512,7 @@ test "on any screen, the game ends at the second q in a row, and the first only 
       }
 
       expect game.screen.contains(question) == was_q_last
-      expect game.state.season == twin.state.season and game.state.phase() == twin.state.phase()
+      expect game.state.season == twin.state.season and game.state.phase == twin.state.phase
       if not was_q_last { expect game.screen == twin.screen }
     }
   }

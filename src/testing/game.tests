@@ -37,12 +37,12 @@ pub fn Game.wait_until(edit self, second: Int) { @wait(second * 2 - @state.seaso
 
 pub fn Game.let_night_run(edit self) {
   @press(" ")
-  while @state.phase() is :listening { @press(".") }
+  while @state.phase is :listening { @press(".") }
 }
 
 pub fn Game.let_season_run(edit self) {
   @let_night_run()
-  while @state.phase() is :night_over {
+  while @state.phase is :night_over {
     @press(" ")
     @let_night_run()
   }

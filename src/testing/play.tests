@@ -21,8 +21,8 @@ fn act(edit state: App, edit rng: Rng) {
 pub fn moments(seed: Int) -> List<App> {
   var state = App.new(seed), rng = random.new(seed), found = List<App>()
   loop {
-    if state.phase() is not :listening or rng.below(60) == 0 { found.push(state) }
-    match state.phase() {
+    if state.phase is not :listening or rng.below(60) == 0 { found.push(state) }
+    match state.phase {
       :before_night | :paused | :night_over => state.proceed()
       :listening => {
         state.tick()
@@ -34,7 +34,7 @@ pub fn moments(seed: Int) -> List<App> {
 }
 
 pub fn listening_moments(seed: Int) -> List<App> {
-  moments(seed).filter(state => state.phase() is :listening)
+  moments(seed).filter(state => state.phase is :listening)
 }
 
 fn random_action(edit rng: Rng) -> Action {
