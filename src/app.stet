@@ -13,13 +13,19 @@ pub type Question = quit | new_season
 // Each night waits for Space, so that there's time to read the catalog.
 pub type Phase = before_night | listening | paused | night_over | season_over
 
-// `chosen` is the trace that
-// the next name is meant for. It may have set, be yet to appear or not be tonight's at all, so that
-// a name that's late, early or mistyped can't go to another. `logbook` is there while it's open.
+// The trace that the next name is meant for.
+pub type Target =
+  // The player hasn't asked for one, so the next that appears is selected for them.
+  | next_to_appear
+  // This one and no other. If it has set, is yet to appear or isn't tonight's at all, nothing is
+  // selected, so that a name that's late, early or mistyped can't go to another.
+  | trace(Size)
+
+// `logbook` is there while it's open.
 pub type App {
   pub readonly season: Season,
   pub readonly phase: Phase = :before_night,
-  pub readonly chosen: Size? = none,
+  pub readonly target: Target = :next_to_appear,
   pub readonly picked: Name? = none,
   pub readonly question: Question? = none,
   pub readonly logbook: Logbook? = none,
@@ -45,7 +51,7 @@ pub type App {
   claim every method except [proceed, tick, commit] { @season == old @season }
   // Neither waiting nor picking a name turns the player to another trace.
   claim every method except [proceed, select, move_selection, commit] {
-    if old @chosen is not none { @chosen == old @chosen }
+    if old @target is :trace(_) { @target == old @target }
   }
   // Nothing else raises a question, or withdraws it.
   claim every method except [ask, withdraw_question] { @question == old @question }
@@ -80,7 +86,7 @@ pub fn App.proceed(edit self) {
     :listening => @phase = :paused
     :night_over => {
       @season.begin_next_night()
-      (@phase, @chosen, @picked) = (:before_night, none, none)
+      (@phase, @target, @picked) = (:before_night, :next_to_appear, none)
     }
     :season_over => {}
   }
@@ -118,7 +124,7 @@ pub fn App.close_logbook(edit self) { @logbook = none }
 
 // The trace that Enter would name.
 pub fn App.selected(self) -> Size? {
-  if @season.tonight.is_open(try @chosen) { @chosen } else { none }
+  if @target is :trace(index) and @season.tonight.is_open(index) { index } else { none }
 }
 
 fn App.open_traces(self) -> List<Size> {
@@ -152,7 +158,7 @@ pub fn App.tick(edit self) {
   }
 
   // A trace that was asked for early is selected when it appears, and the pick waits with it.
-  claim if old @chosen is some(index) and @season.tonight.is_open(index) { @selected() == index }
+  claim if old @target is :trace(index) and @season.tonight.is_open(index) { @selected() == index }
   claim if (old self).selected() is none { @picked == old @picked }
 
   if @phase is not :listening { return }
@@ -161,8 +167,9 @@ pub fn App.tick(edit self) {
   @season.tick()
   @phase = phase_after_listening(@season)
   tonight = @season.tonight
-  if @chosen is none {
-    @chosen = tonight.traces.find_where(trace => trace.signal.rise == tonight.now)
+  if @target is :next_to_appear {
+    appearing = tonight.traces.find_where(trace => trace.signal.rise == tonight.now)
+    if appearing is some(index) { @target = :trace(index) }
   } else if was_selected is not none and @selected() is none {
     @picked = none
   }
@@ -171,14 +178,15 @@ pub fn App.tick(edit self) {
 pub fn App.select(edit self, trace: Size) {
   // Whatever trace the player asks for, no other is left selected, and the pick stays.
   claim @selected() == if @season.tonight.is_open(trace) { some(trace) } else { none }
-  claim @chosen == trace and @picked == old @picked
+  claim @target == :trace(trace) and @picked == old @picked
 
-  @chosen = trace
+  @target = :trace(trace)
 }
 
 // Selects the next open trace across the display.
 pub fn App.move_selection(edit self, direction: Direction) {
-  @chosen = neighbor(@season.tonight.open_by_frequency(), @chosen, direction) else @chosen
+  next = neighbor(@season.tonight.open_by_frequency(), @selected(), direction) else return
+  @target = :trace(next)
 }
 
 pub fn App.names(self) -> List<Name> { @season.tonight.names() }
@@ -229,16 +237,17 @@ pub fn App.commit(edit self) {
   claim @season.tonight.now == before.now and @season.tonight.traces.size == before.traces.size
   claim every i, trace in before.traces {
     @season.tonight.traces[i].call == match old @picked {
-      some(name) if old @chosen == i and trace.is_open(before.now) and old @phase is :listening =>
-        some(Call { name, at: before.now })
+      some(name)
+        if old @target == :trace(i) and trace.is_open(before.now) and old @phase is :listening =>
+          some(Call { name, at: before.now })
       else => trace.call
     }
   }
 
   // The score rises by that trace's worth at this moment if the name is right, and falls by 300 if
   // it's wrong. A name that goes nowhere costs nothing.
-  claim @season.earned() - (old @season).earned() == match (old @chosen, old @picked) {
-    (some(i), some(name)) if before.is_open(i) and old @phase is :listening => {
+  claim @season.earned() - (old @season).earned() == match (old @target, old @picked) {
+    (:trace(i), some(name)) if before.is_open(i) and old @phase is :listening => {
       trace = before.traces[i]
       if name == trace.source { 300 - (before.now - trace.signal.rise) } else { -300 }
     }
@@ -249,7 +258,8 @@ pub fn App.commit(edit self) {
   (some(trace), some(name)) = (@selected(), @picked) else return
   @season.commit(trace, name)
   @phase = phase_after_listening(@season)
-  (@chosen, @picked) = (@open_traces().first(), none)
+  @target = if @open_traces().first() is some(oldest) { :trace(oldest) } else { :next_to_appear }
+  @picked = none
 }
 
 // The harm to rule out: the logbook tells a craft's real numbers while a trace is yet to be named.

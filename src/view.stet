@@ -19,7 +19,7 @@ const verdicts_shown = 4
 const question_style = Style { bold: true, color: :yellow }
 
 spec fn is_same_game(a: App, b: App) -> Bool {
-  a.season == b.season and a.phase == b.phase and a.chosen == b.chosen and a.picked == b.picked
+  a.season == b.season and a.phase == b.phase and a.target == b.target and a.picked == b.picked
 }
 
 // This runs again after every key or timer, so the state only changes inside a handler.
