@@ -23,9 +23,9 @@ pub fn Trace.is_open(self, now: Int) -> Bool { @call is none and @signal.is_on_a
 // Whether it has been named, or has set without a name.
 pub fn Trace.is_settled(self, now: Int) -> Bool { @call is not none or @signal.set <= now }
 
-// As it stood at that tick, without a name that was given later.
-pub fn Trace.as_of(self, tick: Int) -> Trace {
-  if @call is some(call) and call.at > tick { Trace { ..self, call: none } } else { self }
+// Whether it could still be named at that tick, even if it has been since.
+pub fn Trace.was_open_at(self, tick: Int) -> Bool {
+  @signal.is_on_air(tick) and not (@call is some(call) and call.at <= tick)
 }
 
 pub spec fn Trace.earned(self) -> Int {

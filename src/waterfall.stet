@@ -16,21 +16,29 @@ const gutter_columns = 4
 const backdrop = Style { background: :numbered(16) }
 const scale_style = Style { ..backdrop, color: :numbered(244) }
 
-// A cell has one color, so it shows only the dots of the latest of these layers. That also keeps
-// the selected trace's fades clear where another crosses it. Shades run from weak to strong, and
-// `is_dim` keeps the layers apart on a terminal without color.
-table Layer | shades: [u8; 3] | is_dim: Bool {
-  noise     | [236, 238, 240] | true
-  missed    | [242, 245, 248] | true
-  wrong     | [52, 88, 124]   | true
-  right     | [22, 28, 34]    | true
-  sketched  | [133, 170, 213] | true
-  open      | [31, 38, 87]    | false
-  selected  | [178, 220, 229] | false
+// A dot's color. Shades run from weak to strong, and `is_dim` keeps the inks apart on a terminal
+// without color. Where two meet, the later one is on top.
+table Ink  | shades: [u8; 3] | is_dim: Bool {
+  noise    | [236, 238, 240] | true
+  missed   | [242, 245, 248] | true
+  wrong    | [52, 88, 124]   | true
+  right    | [22, 28, 34]    | true
+  sketched | [133, 170, 213] | true
+  open     | [31, 38, 87]    | false
+  selected | [178, 220, 229] | false
 }
 
-// `ink` is the layer whose color it has. That's its own, but for a verdict's color in the logbook.
-data Cell { dots: u32 = 0, layer: Layer = :noise, ink: Layer = :noise, strength: F64 = 0.0 }
+// What a signal is drawn with. The logbook gives a trace its verdict's ink even at a moment when it
+// was still open, and `lies_as_open` then has it hide just what it hid in play.
+data Pen { ink: Ink, lies_as_open: Bool = false }
+
+// A cell has one color, so it shows only the dots of its highest layer. That also keeps the
+// selected trace's fades clear where another crosses it.
+fn Pen.layer(self) -> Int {
+  Int(if @lies_as_open { Ink.open } else { @ink })
+}
+
+data Cell { dots: u32 = 0, pen: Pen = Pen { ink: :noise }, strength: F64 = 0.0 }
 
 type Plot { columns: Size, rows: Size, now: Int, cells: List<Cell> }
 
@@ -48,12 +56,12 @@ fn Plot.dot_at(self, khz: F64) -> Int {
   (khz / band_khz * F64(width)).floor().to_int_clamped(0, width - 1)
 }
 
-fn Plot.mark(edit self, x: Int, tick: Int, layer: Layer, ink: Layer, strength: F64) {
+fn Plot.mark(edit self, x: Int, tick: Int, pen: Pen, strength: F64) {
   y = @now - tick
   edit cell = @cells[y / dots_down * @columns + x / dots_across]
-  if Int(layer) < Int(cell.layer) { return }
-  if layer != cell.layer { cell = Cell { layer, ink } }
-  if Int(ink) > Int(cell.ink) { cell.ink = ink }
+  if pen.layer() < cell.pen.layer() { return }
+  if pen.layer() > cell.pen.layer() { cell = Cell { pen } }
+  if Int(pen.ink) > Int(cell.pen.ink) { cell.pen = pen }
   cell.dots |= dot_bits[y % dots_down][x % dots_across]
   cell.strength = max(cell.strength, strength)
 }
@@ -63,12 +71,12 @@ fn Plot.add_noise(edit self) {
   for tick in @oldest()..=@now {
     var rng = random.new(tick)
     for _ in 0..rng.below(3) {
-      @mark(@dot_at(rng.float() * band_khz), tick, :noise, :noise, rng.float())
+      @mark(@dot_at(rng.float() * band_khz), tick, Pen { ink: :noise }, rng.float())
     }
   }
 }
 
-fn Plot.add_signal(edit self, heard: Signal, layer: Layer, ink: Layer) {
+fn Plot.add_signal(edit self, heard: Signal, pen: Pen) {
   for tick in @oldest()..=@now {
     strength = heard.strength_at(tick) else continue
 
@@ -77,23 +85,24 @@ fn Plot.add_signal(edit self, heard: Signal, layer: Layer, ink: Layer) {
     reach = if tick == heard.rise { 0.0 } else { 0.5 }
     from = @dot_at(heard.khz_at(F64(tick) + reach))
     to = @dot_at(heard.khz_at(F64(tick) - reach))
-    for x in from..max(to, from + 1) { @mark(x, tick, layer, ink, strength) }
+    for x in from..max(to, from + 1) { @mark(x, tick, pen, strength) }
   }
 }
 
 fn Cell.style(self) -> Style {
-  shade = @ink.shades[(@strength * 3.0).floor().to_int_clamped(0, 2)]
-  Style { ..backdrop, color: :numbered(shade), dim: @ink.is_dim, bold: @ink is :selected }
+  ink = @pen.ink
+  shade = ink.shades[(@strength * 3.0).floor().to_int_clamped(0, 2)]
+  Style { ..backdrop, color: :numbered(shade), dim: ink.is_dim, bold: ink is :selected }
 }
 
 fn Cell.glyph(self) -> Char {
   Char.of(blank_braille + @dots) else panic("every Braille pattern is a character")
 }
 
-fn layer_of(trace: Trace, now: Int, is_selected: Bool) -> Layer {
-  // Nothing about an open trace's layer depends on what it really is.
+fn ink_of(trace: Trace, now: Int, is_selected: Bool) -> Ink {
+  // Nothing about an open trace's color depends on what it really is.
   claim if trace.call is none and now < trace.signal.set {
-    result == if is_selected { Layer.selected } else { Layer.open }
+    result == if is_selected { Ink.selected } else { Ink.open }
   }
 
   if is_selected {
@@ -129,7 +138,7 @@ fn draw_letters(edit frame: Frame, plot: Plot, tonight: Night, across: [Size], s
   for at, column in spread_out(wanted, plot.columns) {
     index = across[at]
     is_selected = selected == index
-    shade = layer_of(tonight.traces[index], tonight.now, is_selected).shades[2]
+    shade = ink_of(tonight.traces[index], tonight.now, is_selected).shades[2]
     style = Style { ..backdrop, color: :numbered(shade), bold: true, reverse: is_selected }
     frame.put(gutter_columns + column, 0, "{letter(index)}", style)
   }
@@ -157,7 +166,7 @@ fn draw_scales(edit frame: Frame, plot: Plot) {
 
 // Marks the rows in which the picked craft is due to be closest.
 fn draw_window(edit frame: Frame, plot: Plot, seconds: Range) {
-  style = Style { ..backdrop, color: :numbered(Layer.sketched.shades[2]) }
+  style = Style { ..backdrop, color: :numbered(Ink.sketched.shades[2]) }
   for tick in plot.oldest()..=plot.now {
     if seconds.low * ticks_per_second <= tick <= seconds.high * ticks_per_second {
       frame.put(gutter_columns - 1, plot.row_of(tick), "▐", style)
@@ -191,11 +200,14 @@ fn draw_at(
   var plot = Plot.new(frame.columns - gutter_columns, frame.rows - 2, moment)
   plot.add_noise()
   for index, trace in tonight.traces {
-    layer = layer_of(trace.as_of(moment), moment, selected == index)
-    plot.add_signal(trace.signal, layer, ink: layer_of(trace, tonight.now, selected == index))
+    is_selected = selected == index
+    plot.add_signal(trace.signal, Pen {
+      ink: ink_of(trace, tonight.now, is_selected),
+      lies_as_open: not is_selected and trace.was_open_at(moment),
+    })
   }
 
-  if likeness is some(shown) { plot.add_signal(shown.signal, :sketched, :sketched) }
+  if likeness is some(shown) { plot.add_signal(shown.signal, Pen { ink: :sketched }) }
 
   for row in 0..frame.rows { frame.put(0, row, " ".repeat(frame.columns), backdrop) }
   for at, cell in plot.cells {
