@@ -212,7 +212,7 @@ pub fn App.picked_prediction(self) -> Prediction? {
   if @picked is some(:craft(craft)) { @season.prediction(craft) } else { none }
 }
 
-pub fn App.likeness(self) -> Sketch? {
+pub fn App.sketch(self) -> Sketch? {
   // It's sketched from the catalog's line as it is now, and not from the trace's real motion.
   claim if @selected() is some(index) and @picked is some(:craft(craft)) {
     result == sketch.beside(

@@ -97,10 +97,10 @@ test "at any width, a trace and each sketch of it appear just where they would f
       twin = with_interference_for(trace, tonight)
       straight = Display.top_of(twin, 0, columns, sketch.beside(twin.traces[0].signal, none))
       for line in lines {
-        likeness = sketch.beside(trace.signal, line)
-        shown = Display.top_of(tonight, index, columns, likeness)
+        beside = sketch.beside(trace.signal, line)
+        shown = Display.top_of(tonight, index, columns, beside)
         expect shown.selected_column() == straight.selected_column()
-        for (drawn, ink) in [(trace.signal, Ink.selected), (likeness.signal, Ink.sketched)] {
+        for (drawn, ink) in [(trace.signal, Ink.selected), (beside.signal, Ink.sketched)] {
           is_in_a_fade = drawn.strength_at(tonight.now) is none
           expect places(shown, ink) == if is_in_a_fade { [] } else { places(straight, ink) }
         }

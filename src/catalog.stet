@@ -17,9 +17,9 @@ pub fn key_of(name: Name) -> Char {
   }
 }
 
-pub fn title_of(name: Name, tonight: Night) -> Text {
+pub fn title_of(name: Name, night: Night) -> Text {
   match name {
-    :craft(craft) => tonight.schedule.passes[craft].craft.name
+    :craft(craft) => night.schedule.passes[craft].craft.name
     :ground => "Ground"
   }
 }
@@ -61,15 +61,15 @@ fn is_accounted_for(name: Name, tonight: Night) -> Bool {
     and tonight.traces.any(trace => trace.source == name and trace.is_settled(tonight.now))
 }
 
-pub fn list(tonight: Night, prediction: fn(Size) -> Prediction, style_of: fn(Name) -> Style) {
+pub fn list(night: Night, prediction: fn(Size) -> Prediction, style_of: fn(Name) -> Style) {
   ui.label("  Craft    Pass s Height km  Fade s", style: Style { underline: true })
-  for name in tonight.names() {
+  for name in night.names() {
     details = match name {
       :craft(craft) => features(prediction(craft))
       :ground => "interference, straight"
     }
 
-    ui.label("{key_of(name)} {title_of(name, tonight).pad_end(7)} {details}", style: style_of(name))
+    ui.label("{key_of(name)} {title_of(name, night).pad_end(7)} {details}", style: style_of(name))
   }
 }
 
@@ -94,7 +94,7 @@ fn tumble_in_words(tumble: Range?) -> Text {
 }
 
 // The seconds between which the craft's trace should appear.
-fn rise_window(line: Prediction) -> Range {
+fn rise_time(line: Prediction) -> Range {
   Range {
     low: max(line.closest.low - signal.seconds_in_view(line.height.high), 0),
     high: line.closest.high - signal.seconds_in_view(line.height.low),
@@ -106,19 +106,19 @@ pub proof fn appears_when_predicted(tonight: Night, index: Size, craft: Size, fi
   require index < tonight.traces.size and tonight.traces[index].source == :craft(craft)
   require tonight.traces[index].signal.rise >= 0
 
-  spec window = rise_window(tonight.schedule.passes[craft].prediction(fixes))
-  claim window.low * 2 <= tonight.traces[index].signal.rise <= window.high * 2
+  spec seconds = rise_time(tonight.schedule.passes[craft].prediction(fixes))
+  claim seconds.low * 2 <= tonight.traces[index].signal.rise <= seconds.high * 2
 }
 
 // Says what to look for, in the color of the sketch.
-pub fn describe(name: Name, tonight: Night, predicted: Prediction?) {
-  title = title_of(name, tonight)
+pub fn describe(name: Name, night: Night, predicted: Prediction?) {
+  title = title_of(name, night)
   style = Style { color: :magenta }
   line = predicted else return ui.text(
     "{title} stays straight and never fades. It may come at any time.",
     style: style,
   )
-  ui.label("{title} should appear at {span(rise_window(line))} s", style: style)
+  ui.label("{title} should appear at {span(rise_time(line))} s", style: style)
   ui.label(bend_in_words(line.height.middle()), style: style)
   ui.label(tumble_in_words(line.tumble), style: style)
 }

@@ -5,21 +5,21 @@ import ./testing/play
 import ./testing/screen { Screen, text_of }
 
 test "every craft appears when the catalog says that it should" (seed: Int) {
-  game = Season.new(seed)
-  for tonight in [game.tonight] + game.to_come {
+  season = Season.new(seed)
+  for tonight in [season.tonight] + season.to_come {
     for trace in tonight.traces {
       :craft(craft) = trace.source else continue
       for fixes in 0..=5 {
-        window = rise_window(tonight.schedule.passes[craft].prediction(fixes))
-        expect window.low * 2 <= trace.signal.rise <= window.high * 2
+        seconds = rise_time(tonight.schedule.passes[craft].prediction(fixes))
+        expect seconds.low * 2 <= trace.signal.rise <= seconds.high * 2
       }
     }
   }
 }
 
 // Counted from the names that were given, and not from the season's own count of fixes.
-fn right_names(game: Season, craft: Size) -> Int {
-  (game.past + [game.tonight]).sum(played => {
+fn right_names(season: Season, craft: Size) -> Int {
+  (season.past + [season.tonight]).sum(played => {
     played.traces.count(trace => trace.source == :craft(craft) and trace.call?.name == trace.source)
   })
 }

@@ -53,17 +53,17 @@ spec fn Logbook.is_at_first_miss(self) -> Bool {
 }
 
 // Opens on the latest finished night.
-pub fn Logbook.of(game: Season) -> Logbook {
-  claim result.nights == game.finished_nights() and result.is_season_over == game.is_over()
+pub fn Logbook.of(season: Season) -> Logbook {
+  claim result.nights == season.finished_nights() and result.is_season_over == season.is_over()
   claim result.page == result.nights.size - 1 and result.is_at_first_miss()
 
-  nights = game.finished_nights()
+  nights = season.finished_nights()
   page = nights.size - 1
   selected = first_to_study(nights[page])
   trace = nights[page].traces[selected]
   Logbook {
     nights,
-    is_season_over: game.is_over(),
+    is_season_over: season.is_over(),
     page,
     selected,
     moment: last_moment(trace),
@@ -129,7 +129,7 @@ pub fn Logbook.picked_prediction(self) -> Prediction? {
   if @picked is :craft(craft) { @prediction(craft) } else { none }
 }
 
-pub fn Logbook.likeness(self) -> Sketch {
+pub fn Logbook.sketch(self) -> Sketch {
   // It's sketched from that night's line of the catalog, and not from the trace's real motion.
   claim if @picked is :craft(craft) {
     result == sketch.beside(Signal { ..@trace().signal, motion: none }, @prediction(craft))

@@ -10,7 +10,7 @@ import ./waterfall
 
 pub fn display(book: Logbook) {
   ui.canvas((edit frame) => {
-    waterfall.draw_past(edit frame, book.night(), book.moment, book.selected, book.likeness())
+    waterfall.draw_past(edit frame, book.night(), book.moment, book.selected, book.sketch())
   })
 }
 

@@ -17,8 +17,8 @@ const examples: List<Text> = [
   "        ⢸       ⠱⡀        ⢄       ⡇",
 ]
 
-pub fn briefing(game: Season) {
-  ui.label("Night {game.night_number()}: press Space to listen", style: heading)
+pub fn briefing(season: Season) {
+  ui.label("Night {season.night_number()}: press Space to listen", style: heading)
   ui.label("")
   ui.text(
     "Traces creep down from the top. A craft slides left as it passes, fastest at its pass time. It appears 19 to 28 s before."
@@ -36,33 +36,33 @@ pub fn briefing(game: Season) {
 }
 
 // One line on what a settled trace was, and what the player made of it.
-pub fn verdict(index: Size, tonight: Night) {
-  trace = tonight.traces[index]
-  start = "{waterfall.letter(index)} {catalog.title_of(trace.source, tonight).pad_end(8)}"
+pub fn verdict(index: Size, night: Night) {
+  trace = night.traces[index]
+  start = "{waterfall.letter(index)} {catalog.title_of(trace.source, night).pad_end(8)}"
   match trace.call {
     none => ui.label("{start} set without a name", style: Style { dim: true })
     some(_) if trace.is_named_right() =>
       ui.label("{start} right, +{trace.points()}", style: Style { color: :green })
     some(call) => ui.label(
-      "{start} {trace.points()}: you said {catalog.title_of(call.name, tonight)}",
+      "{start} {trace.points()}: you said {catalog.title_of(call.name, night)}",
       style: Style { color: :red },
     )
   }
 }
 
-pub fn silence(tonight: Night) {
-  craft = tonight.silent_craft() else panic("one candidate keeps silent each night")
-  ui.label("{catalog.title_of(:craft(craft), tonight)} kept silent")
+pub fn silence(night: Night) {
+  craft = night.silent_craft() else panic("one candidate keeps silent each night")
+  ui.label("{catalog.title_of(:craft(craft), night)} kept silent")
 }
 
 fn count_right(traces: [Trace]) -> Int { traces.count(trace => trace.is_named_right()) }
 
 fn tally(traces: [Trace]) -> Text { "{count_right(traces)} of {traces.size} right" }
 
-pub fn night_over(game: Season) {
-  tonight = game.tonight
+pub fn night_over(season: Season) {
+  tonight = season.tonight
   ui.label(
-    "Night {game.night_number()}: {tally(tonight.traces)}, {tonight.score()} points",
+    "Night {season.night_number()}: {tally(tonight.traces)}, {tonight.score()} points",
     style: heading,
   )
   ui.label("")
@@ -83,14 +83,14 @@ fn rank(score: Int, trace_count: Size) -> Str {
   rank_at(score * 100 / (trace_count * night.best_points))
 }
 
-pub fn season_over(game: Season) {
-  traces = game.past.flat_map(past => copy past.traces) + game.tonight.traces
-  ui.label("The season: {tally(traces)}, {game.score()} points", style: heading)
-  ui.label("Your rank: {rank(game.score(), traces.size)}", style: Style {
+pub fn season_over(season: Season) {
+  traces = season.past.flat_map(past => copy past.traces) + season.tonight.traces
+  ui.label("The season: {tally(traces)}, {season.score()} points", style: heading)
+  ui.label("Your rank: {rank(season.score(), traces.size)}", style: Style {
     bold: true,
     color: :yellow,
   })
 
   ui.label("")
-  ui.text("To hear it again, use --seed {game.seed}")
+  ui.text("To hear it again, use --seed {season.seed}")
 }

@@ -29,7 +29,7 @@ test "craft that differ in height or tumble may pass together" {
   expect times_given([pass_at(40, 400, 80), pass_at(40, 400, 30)]) == [40, 40]
 }
 
-test "look-alikes are put off until their windows are four seconds apart" {
+test "look-alikes are put off until their pass times' ranges are four seconds apart" {
   expect times_given([pass_at(40, 400), pass_at(40, 400), pass_at(40, 400)]) == [40, 68, 96]
   expect times_given([pass_at(40, 400, 30), pass_at(45, 520, 35)]) == [40, 68]
 }

@@ -1,10 +1,10 @@
-// A picked name's likeness, to lay beside a trace: what the catalog says that it should look like.
+// A sketch of a picked name, to lay beside a trace: what the catalog says that it should look like.
 import ./estimate { Range }
 import ./schedule { Prediction }
 import ./signal { Motion, Signal }
 
-// `window` is the predicted pass time, in seconds.
-pub data Sketch { signal: Signal, window: Range? }
+// `pass_time` is the seconds between which the craft is due to be closest.
+pub data Sketch { signal: Signal, pass_time: Range? }
 
 const offset_hz = 2000
 
@@ -26,7 +26,7 @@ spec fn is_midway(motion: Motion, line: Prediction) -> Bool {
 pub fn beside(heard: Signal, predicted: Prediction?) -> Sketch {
   // The trace's time on the air would give away its pass time and height, so the sketch's motion
   // has to come from the catalog alone.
-  claim result.window == predicted?.closest
+  claim result.pass_time == predicted?.closest
   claim match predicted {
     some(line) => result.signal.motion is some(drawn) and is_midway(drawn, line)
     none => result.signal.motion is none
@@ -40,7 +40,7 @@ pub fn beside(heard: Signal, predicted: Prediction?) -> Sketch {
 
   Sketch {
     signal: Signal { ..heard, start_hz: heard.start_hz - offset_hz, motion },
-    window: predicted?.closest,
+    pass_time: predicted?.closest,
   }
 }
 
@@ -65,5 +65,5 @@ test "a sketch is of the middle of the catalog's ranges" {
   }
 
   expect beside(heard, none)
-    == Sketch { signal: Signal { ..heard, start_hz: 28_000 }, window: none }
+    == Sketch { signal: Signal { ..heard, start_hz: 28_000 }, pass_time: none }
 }

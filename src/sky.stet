@@ -47,7 +47,9 @@ fn make_schedule(craft: [Craft], spacing: Int, edit rng: Rng) -> Schedule {
   planned
 }
 
-// `tuning` only places each trace within its lane, and all else comes from `rng`.
+// `tuning` only places each trace within its lane, and all else comes from `rng`. One generator
+// won't do, since players already had seeds when that placing was added. Drawing it from `rng`
+// would shift every later draw, and give each seed other times, letters and right names.
 pub fn make_night(craft: [Craft], crowding: Crowding, edit rng: Rng, edit tuning: Rng) -> Night {
   claim result.is_unplayed() and not result.is_over()
 

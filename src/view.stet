@@ -135,7 +135,7 @@ fn main_pane(state: App) {
   season = state.season
   match state.phase {
     :listening => ui.canvas(
-      (edit frame) => waterfall.draw(edit frame, season.tonight, state.selected(), state.likeness())
+      (edit frame) => waterfall.draw(edit frame, season.tonight, state.selected(), state.sketch())
     )
     :before_night | :paused => page(() => reports.briefing(season))
     :night_over => page(() => reports.night_over(season))

@@ -131,14 +131,13 @@ fn spread_out(wanted: [Int], columns: Size) -> List<Int> {
 }
 
 // Puts those traces' letters above them. Letters that crowd each other keep their traces' order.
-fn draw_letters(edit frame: Frame, plot: Plot, tonight: Night, across: [Size], selected: Size?) {
-  wanted = across.map(
-    index => plot.dot_at(tonight.traces[index].signal.khz_at(F64(plot.now))) / dots_across
-  )
+fn draw_letters(edit frame: Frame, plot: Plot, night: Night, across: [Size], selected: Size?) {
+  wanted =
+    across.map(index => plot.dot_at(night.traces[index].signal.khz_at(F64(plot.now))) / dots_across)
   for at, column in spread_out(wanted, plot.columns) {
     index = across[at]
     is_selected = selected == index
-    shade = ink_of(tonight.traces[index], tonight.now, is_selected).shades[2]
+    shade = ink_of(night.traces[index], night.now, is_selected).shades[2]
     style = Style { ..backdrop, color: :numbered(shade), bold: true, reverse: is_selected }
     frame.put(gutter_columns + column, 0, "{letter(index)}", style)
   }
@@ -165,7 +164,7 @@ fn draw_scales(edit frame: Frame, plot: Plot) {
 }
 
 // Marks the rows in which the picked craft is due to be closest.
-fn draw_window(edit frame: Frame, plot: Plot, seconds: Range) {
+fn draw_pass_bar(edit frame: Frame, plot: Plot, seconds: Range) {
   style = Style { ..backdrop, color: :numbered(Ink.sketched.shades[2]) }
   for tick in plot.oldest()..=plot.now {
     if seconds.low * ticks_per_second <= tick <= seconds.high * ticks_per_second {
@@ -175,39 +174,39 @@ fn draw_window(edit frame: Frame, plot: Plot, seconds: Range) {
 }
 
 // The display in play, where just the open traces have letters.
-pub fn draw(edit frame: Frame, tonight: Night, selected: Size?, likeness: Sketch? = none) {
-  draw_at(edit frame, tonight, tonight.now, tonight.open_by_frequency(), selected, likeness)
+pub fn draw(edit frame: Frame, tonight: Night, selected: Size?, sketch: Sketch? = none) {
+  draw_at(edit frame, tonight, tonight.now, tonight.open_by_frequency(), selected, sketch)
 }
 
 // A finished night's display at any moment, even one that its clock never reached.
-pub fn draw_past(edit frame: Frame, logged: Night, moment: Int, selected: Size, likeness: Sketch) {
+pub fn draw_past(edit frame: Frame, logged: Night, moment: Int, selected: Size, sketch: Sketch) {
   on_air = logged.by_frequency(moment, trace => trace.signal.is_on_air(moment))
-  draw_at(edit frame, logged, moment, on_air, selected, likeness)
+  draw_at(edit frame, logged, moment, on_air, selected, sketch)
 }
 
 // The dots, and which of them hide others, are as they were at that moment. Only the colors go by
 // the night's own clock. `lettered` is in the order across the display.
 fn draw_at(
   edit frame: Frame,
-  tonight: Night,
+  night: Night,
   moment: Int,
   lettered: [Size],
   selected: Size?,
-  likeness: Sketch?,
+  sketch: Sketch?,
 ) {
   if frame.columns <= gutter_columns or frame.rows <= 2 { return }
 
   var plot = Plot.new(frame.columns - gutter_columns, frame.rows - 2, moment)
   plot.add_noise()
-  for index, trace in tonight.traces {
+  for index, trace in night.traces {
     is_selected = selected == index
     plot.add_signal(trace.signal, Pen {
-      ink: ink_of(trace, tonight.now, is_selected),
+      ink: ink_of(trace, night.now, is_selected),
       lies_as_open: not is_selected and trace.was_open_at(moment),
     })
   }
 
-  if likeness is some(shown) { plot.add_signal(shown.signal, Pen { ink: :sketched }) }
+  if sketch is some(shown) { plot.add_signal(shown.signal, Pen { ink: :sketched }) }
 
   for row in 0..frame.rows { frame.put(0, row, " ".repeat(frame.columns), backdrop) }
   for at, cell in plot.cells {
@@ -222,6 +221,6 @@ fn draw_at(
   }
 
   draw_scales(edit frame, plot)
-  if likeness?.window is some(seconds) { draw_window(edit frame, plot, seconds) }
-  draw_letters(edit frame, plot, tonight, lettered, selected)
+  if sketch?.pass_time is some(seconds) { draw_pass_bar(edit frame, plot, seconds) }
+  draw_letters(edit frame, plot, night, lettered, selected)
 }

@@ -192,8 +192,8 @@ fn sketched_orbit(picked: Name?, whole: Screen) -> Orbit? {
   }
 }
 
-fn true_orbit(trace: Trace, tonight: Night) -> Orbit? {
-  if trace.source is :craft(craft) { Orbit.of(tonight.schedule.passes[craft]) } else { none }
+fn true_orbit(trace: Trace, night: Night) -> Orbit? {
+  if trace.source is :craft(craft) { Orbit.of(night.schedule.passes[craft]) } else { none }
 }
 
 fn model_picture(state: App, whole: Screen) -> List<Dot> {

@@ -47,14 +47,14 @@ pub fn Display.top_of(
   tonight: Night,
   trace: Size,
   columns: Int,
-  likeness: Sketch? = none,
+  sketch: Sketch? = none,
 ) -> Display {
   var named = copy tonight, frame = Frame.new((columns - 36, 3))
   for other in 0..tonight.traces.size {
     if other != trace { _ = named.commit(other, :ground) }
   }
 
-  waterfall.draw(edit frame, named, trace, likeness)
+  waterfall.draw(edit frame, named, trace, sketch)
   Display { rows: screen.cells_of(frame) }
 }
 
