@@ -101,7 +101,7 @@ test "a window that's too small takes no letters, digits or arrows, and my choic
 test "with nothing selected, an arrow starts from its own side of the display" {
   (arrow, letter) = each((right, "C"), (left, "B"))
   var game = listening_at(33)
-  expect text_of(Display.of(game.shown()).letters()).replace(" ", "") == "CAB"
+  expect Display.of(game.shown()).letter_order() == "CAB"
   game.press("k{arrow}")
   expect game.screen.contains("Trace {letter},")
 }

@@ -16,7 +16,7 @@ const left = "\x1b[D"
 fn Game.choice(self) -> Text {
   shown = @shown()
   letter = text_of(Display.of(shown).letters().filter(cell => cell.style.reverse))
-  picked = shown.rows.flat_map(row => row.last_items(35).filter(cell => cell.style.reverse))
+  picked = shown.sidebar().flat_map(row => row.filter(cell => cell.style.reverse))
   "{letter} {text_of(picked[2..9])}"
 }
 

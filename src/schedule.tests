@@ -1,10 +1,8 @@
-import extra/tui { Frame }
 import ./app { App }
 import ./night { Night }
 import ./testing/display { Display }
 import ./testing/listener { Sighting }
 import ./testing/screen { Screen }
-import ./waterfall
 
 fn pass_at(second: Int, height: Int, tumble: Int? = none, lean: Int = 50) -> Pass {
   Pass {
@@ -64,15 +62,13 @@ test "on the smallest screen, a trace on the air can only be its own name" (seed
   expect judged == 39
 }
 
-// On a display of the size that it has in a window of 80 by 24.
 fn sighting_of(pass: Pass, start_hz: Int) -> Sighting {
   var alone = Schedule.new()
   alone.add(pass)
-  var tonight = Night.new(alone), frame = Frame.new((44, 22))
+  var tonight = Night.new(alone)
   tonight.add_craft(0, start_hz)
   while tonight.now < tonight.traces[0].signal.set - ticks_to_spare { tonight.tick() }
-  waterfall.draw(edit frame, tonight, 0)
-  Sighting.of(Display { rows: screen.cells_of(frame) }, tonight.now)
+  Sighting.of(Display.drawn(tonight, screen.pane_size((80, 24)), 0), tonight.now)
 }
 
 fn exactly(value: Int) -> Range { Range { low: value, high: value } }

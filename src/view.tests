@@ -1,5 +1,6 @@
 import ./estimate
 import ./schedule
+import ./testing/display { Display }
 import ./testing/game { Game }
 import ./testing/play
 import ./testing/screen { Screen, text_of }
@@ -134,11 +135,11 @@ test "whatever is pressed, a name once given stays, and only a new one moves the
 test "picking a name describes it, sketches it and marks its pass time" {
   var game = Game.new(3)
   game.press(" ..........")
-  plain = copy game.screen.lines()[8]
+  plain = game.shown().pane()[7].map(cell => cell.char)
   expect not game.screen.contains("▐")
   game.press("0")
   expect game.screen.contains("stays straight") and not game.screen.contains("▐")
-  expect game.screen.lines()[8].char_list()[..44] != plain.char_list()[..44]
+  expect game.shown().pane()[7].map(cell => cell.char) != plain
   game.press("2")
   expect game.screen.contains("Thimble should appear at 6-32 s") and game.screen.contains("▐")
   expect game.screen.contains("bends sharply") and game.screen.contains("about every 8.0 s")
@@ -211,11 +212,11 @@ test "the sidebar tells what the latest settled traces were, and only the age of
 test "a night's report lists every trace" (seed: Int) {
   for state in play.moments(seed).filter(state => state.season.tonight.is_over()) {
     tonight = state.season.tonight
-    lines = Screen.of(state).rows.map(row => text_of(row[1..43]))
+    lines = Screen.of(state).page()
     right = tonight.traces.count(trace => points_of(trace) > 0)
     tally = "{right} of {tonight.traces.size} right, {tonight.traces.sum(points_of)} points"
-    expect lines[2] == "Night {state.season.past.size + 1}: {tally}"
-    for index in 0..tonight.traces.size { expect lines[4 + index] == verdict_of(index, tonight) }
+    expect lines[0] == "Night {state.season.past.size + 1}: {tally}"
+    for index in 0..tonight.traces.size { expect lines[2 + index] == verdict_of(index, tonight) }
   }
 }
 
@@ -243,7 +244,7 @@ test "the season's report adds up all five nights, and ranks that" (seed: Int) {
     "Doppler Reader",
     "Keeper of the Catalog",
   ]
-  lines = Screen.of(last).rows.map(row => text_of(row[1..43]))
+  lines = Screen.of(last).page()
   expect lines.has(
     "The season: {points.count(each => each > 0)} of 39 right, {points.sum()} points"
   )
@@ -276,7 +277,7 @@ test "a window that's too small covers the display and takes no names" {
 test "each key selects or picks what's shown beside it" {
   var game = Game.new(3)
   game.press(" ................")
-  expect game.screen.lines()[1].words().list()[1..5] == ["A", "D", "C", "B"]
+  expect Display.of(game.shown()).letter_order() == "ADCB"
   for (key, trace) in [("b", 1), ("\x1b[C", 0), ("C", 2), ("\x1b[D", 3)] {
     game.press(key)
     expect game.state.selected() == trace
@@ -331,14 +332,12 @@ test "a second name for a trace doesn't go to the next one" {
   expect game.names_given() == 1
 }
 
-fn Game.letters(self) -> Text { text_of(Screen.of(@state).rows[1][4..44]).replace(" ", "") }
-
 test "two traces in one column keep their letters on their own sides" {
   // At 59 s, B is at 28.1 kHz and C is just to its right, at 28.7.
   var game = Game.new(6)
   game.press(" ")
   game.wait(118 - game.state.season.tonight.now)
-  expect game.letters() == "ABCD"
+  expect Display.of(game.shown()).letter_order() == "ABCD"
   game.press("a\x1b[C")
   expect game.screen.contains("Trace B")
 }

@@ -9,30 +9,17 @@ import ./testing/orbit { Orbit }
 import ./testing/play
 import ./testing/screen { Screen, text_of }
 
-// The selected trace's dots, as (tick, x), from the oldest. Its cells are the only bold ones.
+// The narrowest window, but tall enough to show the whole of the longest trace.
+const tall_window = (80, 34)
+
+fn tall_display(tonight: Night, selected: Size?) -> Display {
+  Display.drawn(tonight, screen.pane_size(tall_window), selected)
+}
+
+// That trace's dots, as (tick, x), from the oldest.
 fn dots_drawn(tonight: Night, index: Size) -> List<(Int, Int)> {
-  var frame = Frame.new((43, 32)), dots = List<(Int, Int)>()
-  draw(edit frame, tonight, index)
-  for row, runs in frame.runs() {
-    var column = -4
-    for run in runs {
-      for char in run.text.chars {
-        bits = Int(char) - 0x2800
-        if run.style.bold and 0 < bits < 256 {
-          // Unicode numbers the dots down the left, down the right, and then along the bottom.
-          for bit, (x, y) in [(0, 0), (0, 1), (0, 2), (1, 0), (1, 1), (1, 2), (0, 3), (1, 3)] {
-            if (bits >> bit) & 1 == 1 {
-              dots.push((tonight.now - (row - 1) * 4 - y, column * 2 + x))
-            }
-          }
-        }
-
-        column += 1
-      }
-    }
-  }
-
-  dots.sorted()
+  dots = tall_display(tonight, index).dots().filter(dot => dot.ink is :selected)
+  dots.map(dot => (tonight.now - dot.age, dot.x)).sorted()
 }
 
 fn after_it_sets(take tonight: Night, index: Size) -> Night {
@@ -80,13 +67,14 @@ fn looks_different(a: Reading, b: Reading) -> Bool {
 
 fn last_night(seed: Int) -> Night { Season.new(seed).to_come[3] }
 
-// Where a pass is across the 78 dots.
-fn true_x(pass: Pass, heard: Signal, tick: F64) -> F64 {
-  (F64(heard.start_hz) / 1000.0 - Orbit.of(pass).slide_since(heard.rise, tick)) * 78.0 / 40.0
+// Where a pass is across that display, in dots.
+fn true_x(shown: Display, pass: Pass, heard: Signal, tick: F64) -> F64 {
+  shown.x_of(F64(heard.start_hz) / 1000.0 - Orbit.of(pass).slide_since(heard.rise, tick))
 }
 
 test "each drawn trace shows its own craft's pass time, height and tumble" (seed: Int) {
   tonight = last_night(seed)
+  shown = tall_display(tonight, none)
   for index, trace in tonight.traces {
     reading = read_trace(tonight, index)
     match trace.source {
@@ -96,8 +84,8 @@ test "each drawn trace shows its own craft's pass time, height and tumble" (seed
         expect reading.slide >= 18
         for (tick, x) in dots_drawn(after_it_sets(tonight, index), index) {
           // The craft is at this dot at some time in this tick.
-          expect true_x(pass, trace.signal, F64(tick) + 0.5) < F64(x + 1)
-          expect true_x(pass, trace.signal, F64(tick) - 0.5) >= F64(x)
+          expect true_x(shown, pass, trace.signal, F64(tick) + 0.5) < F64(x + 1)
+          expect true_x(shown, pass, trace.signal, F64(tick) - 0.5) >= F64(x)
         }
 
         expect reading.rhythm == pass.craft.tumble.map(tumble => tumble.actual / 5)
@@ -128,9 +116,7 @@ test "a trace creeps down without changing" {
 test "every open trace has its letter on top, even where two cross" {
   var tonight = last_night(each(0..3))
   while not tonight.is_over() {
-    var frame = Frame.new((43, 6))
-    draw(edit frame, tonight, none)
-    top = copy frame.text().lines()[0]
+    top = Display.drawn(tonight, screen.pane_size((80, 8))).letter_order()
     for index in 0..tonight.traces.size {
       expect top.contains("{letter(index)}") == tonight.is_open(index)
     }
@@ -140,8 +126,7 @@ test "every open trace has its letter on top, even where two cross" {
 }
 
 test "it draws on a frame of any size" (columns: u8, rows: u8) {
-  var frame = Frame.new((Int(columns), Int(rows)))
-  draw(edit frame, after_it_sets(last_night(1), 0), 1)
+  _ = Display.drawn(after_it_sets(last_night(1), 0), (Int(columns), Int(rows)), 1)
 }
 
 // The next tests look at the display on the game's own screen, in the middle of play.
@@ -298,9 +283,7 @@ test "the noise is too sparse to hide a trace or pass for one" (seed: Int, windo
 }
 
 fn all_dots(tonight: Night) -> List<Dot> {
-  var frame = Frame.new((44, 22))
-  draw(edit frame, tonight, none)
-  Display { rows: screen.cells_of(frame) }.dots()
+  Display.drawn(tonight, screen.pane_size(Window.smallest.size)).dots()
 }
 
 test "the noise creeps down, and doesn't flicker" {
@@ -316,9 +299,8 @@ test "the noise creeps down, and doesn't flicker" {
 
 // On a display that's one column wide, a trace's slide doesn't change which cells it's in.
 fn styles_drawn(tonight: Night, selected: Size?) -> List<Style> {
-  var frame = Frame.new((5, 30))
-  draw(edit frame, tonight, selected)
-  screen.cells_of(frame).map(row => row[4].style)
+  Display.drawn(tonight, (display.gutter + 1, 30), selected).rows
+    .map(row => row[display.gutter].style)
 }
 
 test "but for its slide, a steady craft looks just like interference until it's settled" {

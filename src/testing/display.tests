@@ -32,13 +32,23 @@ pub data Dot { age: Int, x: Int, ink: Ink }
 // The first row has the letters, the last has the frequencies, and the gutter has the times.
 pub data Display { rows: List<List<Cell>> }
 
-const gutter = 4
+pub const gutter = 4
 
 // Unicode numbers the dots down the left, down the right, and then along the bottom.
 const braille = [(0, 0), (0, 1), (0, 2), (1, 0), (1, 1), (1, 2), (0, 3), (1, 3)]
 
-pub fn Display.of(shown: Screen) -> Display {
-  Display { rows: shown.rows[1..shown.rows.size - 1].map(row => copy row[..row.size - 36]) }
+pub fn Display.of(shown: Screen) -> Display { Display { rows: shown.pane() } }
+
+// The display by itself, with no game around it. `screen.pane_size` gives the size for a window.
+pub fn Display.drawn(
+  tonight: Night,
+  size: (Int, Int),
+  selected: Size? = none,
+  sketch: Sketch? = none,
+) -> Display {
+  var frame = Frame.new(size)
+  waterfall.draw(edit frame, tonight, selected, sketch)
+  Display { rows: screen.cells_of(frame) }
 }
 
 // The letters and the newest row of dots, in a window of that width, with that trace selected. The
@@ -49,13 +59,12 @@ pub fn Display.top_of(
   columns: Int,
   sketch: Sketch? = none,
 ) -> Display {
-  var named = copy tonight, frame = Frame.new((columns - 36, 3))
+  var named = copy tonight
   for other in 0..tonight.traces.size {
     if other != trace { _ = named.commit(other, :ground) }
   }
 
-  waterfall.draw(edit frame, named, trace, sketch)
-  Display { rows: screen.cells_of(frame) }
+  Display.drawn(named, screen.pane_size((columns, 5)), trace, sketch)
 }
 
 fn Display.plot(self) -> [List<Cell>] { @rows[1..@rows.size - 1] }
@@ -83,6 +92,9 @@ pub fn Display.dots(self) -> List<Dot> {
 }
 
 pub fn Display.letters(self) -> [Cell] { @rows[0][gutter..] }
+
+// The letters from the left, as in "CAB".
+pub fn Display.letter_order(self) -> Text { text_of(@letters()).replace(" ", "") }
 
 // How many columns the selected trace's letter is from the 0 kHz mark.
 pub fn Display.selected_column(self) -> Int {

@@ -41,9 +41,30 @@ pub fn Screen.second(self) -> Int {
   title.words().list().last_items(4)[0].to_int() else panic("{title} has no clock")
 }
 
-pub fn Screen.sidebar(self, row: Size) -> [Cell] { @rows[row].last_items(sidebar_columns) }
+// What a window of that size has left for the display, or for a page in its place. The title bar
+// and the line of keys take a row each, and there's a blank column before the sidebar.
+pub fn pane_size(window: (Int, Int)) -> (Int, Int) {
+  (window.0 - 1 - sidebar_columns, window.1 - 2)
+}
 
-pub fn Screen.catalog_row(self, position: Size) -> [Cell] { @sidebar(first_catalog_row + position) }
+pub fn Screen.pane(self) -> List<List<Cell>> {
+  (columns, rows) = pane_size((@rows[0].size, @rows.size))
+  @rows[1..=rows].map(row => copy row[..columns])
+}
+
+// The lines of a briefing or a report, inside its border.
+pub fn Screen.page(self) -> List<Text> {
+  pane = @pane()
+  pane[1..pane.size - 1].map(row => text_of(row[1..row.size - 1]))
+}
+
+pub fn Screen.sidebar(self) -> List<List<Cell>> {
+  @rows.map(row => copy row.last_items(sidebar_columns))
+}
+
+pub fn Screen.catalog_row(self, position: Size) -> [Cell] {
+  @rows[first_catalog_row + position].last_items(sidebar_columns)
+}
 
 // The number of craft that are listed above the ground.
 pub fn Screen.candidates(self) -> Size {
@@ -54,8 +75,8 @@ pub fn Screen.candidates(self) -> Size {
 
 // The sidebar's lines between the catalog and the key help, without the blank ones.
 pub fn Screen.below_catalog(self) -> List<Text> {
-  rows = @rows[first_catalog_row + @candidates() + 1..@rows.size - 1]
-  rows.map(row => text_of(row.last_items(sidebar_columns))).filter(line => not line.is_empty())
+  rows = copy @sidebar()[first_catalog_row + @candidates() + 1..@rows.size - 1]
+  rows.map(row => text_of(row)).filter(line => not line.is_empty())
 }
 
 fn parse_range(text: Str, scale: F64 = 1.0) -> Range {
