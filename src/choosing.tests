@@ -1,23 +1,10 @@
 // These tests choose a trace and a name by their keys, and read the screen back.
 import ./app { App }
 import ./testing/display { Display }
-import ./testing/game { Game }
+import ./testing/game { Game, down, left, right, up }
 import ./testing/play
 import ./testing/screen { text_of }
-
-const up = "\x1b[A"
-const down = "\x1b[B"
-const right = "\x1b[C"
-const left = "\x1b[D"
-
-// On night 1 of seed 3, A is Thimble and appears at 17 s, B is Juniper at 30 s, C is Ground at
-// 32 s, and D is Kestrel at 36 s.
-fn listening_at(second: Int) -> Game {
-  var game = Game.new(3)
-  game.press(" ")
-  game.wait_until(second)
-  game
-}
+import ./testing/seed_three { listening_at }
 
 test "a pause takes my letter as well as my digit, and still takes no name" {
   var game = listening_at(32)

@@ -1,16 +1,11 @@
 // These tests use the logbook by its keys, and read the screen back.
 import ./testing/display { Display, Dot, Ink }
-import ./testing/game { Game }
+import ./testing/game { Game, down, escape, left, right, up }
 import ./testing/orbit { Orbit }
 import ./testing/play
 import ./testing/screen { Screen, text_of }
+import ./testing/seed_three { after_a_mixed_night, listening_at }
 import ./testing/verdicts { points_of, title_of, verdict_of }
-
-const escape = "\x1b"
-const up = "\x1b[A"
-const down = "\x1b[B"
-const right = "\x1b[C"
-const left = "\x1b[D"
 
 // The highlighted letter and the highlighted line of the catalog, as in "B Juniper".
 fn Game.choice(self) -> Text {
@@ -18,19 +13,6 @@ fn Game.choice(self) -> Text {
   letter = text_of(Display.of(shown).letters().filter(cell => cell.style.reverse))
   picked = shown.sidebar().flat_map(row => row.filter(cell => cell.style.reverse))
   "{letter} {text_of(picked[2..9])}"
-}
-
-// On night 1, A is Thimble, B is Juniper, C is Ground and D is Kestrel. This names A right at 27 s,
-// B wrong at 33 s and C right at 42 s, and lets D set.
-fn after_a_mixed_night() -> Game {
-  var game = Game.new(3)
-  game.press(" ")
-  for (second, keys) in [(27, "a2\r"), (33, "b0\r"), (42, "c0\r"), (88, "")] {
-    game.wait_until(second)
-    game.press(keys)
-  }
-
-  game
 }
 
 fn Game.name_each_trace_as_it_appears(edit self) {
@@ -128,9 +110,7 @@ fn Game.selected_dots(self) -> List<Dot> {
 }
 
 test "Enter winds to my name and picks it, and a comma winds back as far as the trace goes" {
-  var heard = Game.new(3)
-  heard.press(" ")
-  heard.wait_until(33)
+  var heard = listening_at(33)
   heard.press("b")
 
   var game = after_a_mixed_night()
@@ -183,9 +163,7 @@ test "a key that has nowhere to go does nothing" {
 }
 
 test "a trace goes on past the end of a night that ended early" {
-  var idle = Game.new(3)
-  idle.press(" ")
-  idle.wait_until(87)
+  var idle = listening_at(87)
   idle.wait(1)
   idle.press("d")
 

@@ -1,9 +1,10 @@
 import ./estimate
 import ./schedule
 import ./testing/display { Display }
-import ./testing/game { Game }
+import ./testing/game { Game, down, left, right, up }
 import ./testing/play
 import ./testing/screen { Screen, text_of }
+import ./testing/seed_three { listening_at, play_mixed_night }
 import ./testing/verdicts { points_of, title_of, verdict_of }
 
 const question = "Press q again to quit"
@@ -106,8 +107,23 @@ test "whatever is pressed, a name once given stays, and only a new one moves the
   var game = Game.new(seed)
   game.press(" ....")
   keys = [
-    "a", "b", "c", "0", "1", "2", "9", "\r", "\r", "\r", " ", ".", "......", "\x1b[A", "\x1b[B",
-    "\x1b[C", "\x1b[D",
+    "a",
+    "b",
+    "c",
+    "0",
+    "1",
+    "2",
+    "9",
+    "\r",
+    "\r",
+    "\r",
+    " ",
+    ".",
+    "......",
+    up,
+    down,
+    right,
+    left,
   ]
   for choice in choices {
     before = copy game.state.season
@@ -159,9 +175,7 @@ test "quick pauses don't hold the clock still" {
 }
 
 test "a skip stops at the end of the night" {
-  var game = Game.new(3)
-  game.press(" ")
-  game.wait_until(87)
+  var game = listening_at(87)
   game.press(".")
   expect game.screen.contains("Night 1: 0 of 4 right") and game.shown().second() == 88
 }
@@ -213,8 +227,8 @@ test "a night's report lists every trace" (seed: Int) {
   for state in play.moments(seed).filter(state => state.season.tonight.is_over()) {
     tonight = state.season.tonight
     lines = Screen.of(state).page()
-    right = tonight.traces.count(trace => points_of(trace) > 0)
-    tally = "{right} of {tonight.traces.size} right, {tonight.traces.sum(points_of)} points"
+    named_right = tonight.traces.count(trace => points_of(trace) > 0)
+    tally = "{named_right} of {tonight.traces.size} right, {tonight.traces.sum(points_of)} points"
     expect lines[0] == "Night {state.season.past.size + 1}: {tally}"
     for index in 0..tonight.traces.size { expect lines[2 + index] == verdict_of(index, tonight) }
   }
@@ -278,12 +292,12 @@ test "each key selects or picks what's shown beside it" {
   var game = Game.new(3)
   game.press(" ................")
   expect Display.of(game.shown()).letter_order() == "ADCB"
-  for (key, trace) in [("b", 1), ("\x1b[C", 0), ("C", 2), ("\x1b[D", 3)] {
+  for (key, trace) in [("b", 1), (right, 0), ("C", 2), (left, 3)] {
     game.press(key)
     expect game.state.selected() == trace
   }
 
-  for (key, row) in [("3", 2), ("\x1b[A", 1), ("0", 4), ("\x1b[B", 0)] {
+  for (key, row) in [("3", 2), (up, 1), ("0", 4), (down, 0)] {
     game.press(key)
     expect game.state.picked == game.state.names()[row]
   }
@@ -338,7 +352,7 @@ test "two traces in one column keep their letters on their own sides" {
   game.press(" ")
   game.wait(118 - game.state.season.tonight.now)
   expect Display.of(game.shown()).letter_order() == "ABCD"
-  game.press("a\x1b[C")
+  game.press("a{right}")
   expect game.screen.contains("Trace B")
 }
 
@@ -348,25 +362,20 @@ fn Game.ranges(self) -> List<schedule.Prediction> {
 }
 
 test "a right name, a wrong one, a right one and none add up to the night's points" {
-  var game = Game.new(3)
+  expect listening_at(27).screen.contains("Trace A, since 17 s, worth 280")
+  var game = listening_at(17)
   rough = game.ranges()
-  game.press(" ")
-  game.wait_until(27)
-  expect game.screen.contains("Trace A, since 17 s, worth 280")
-  game.press("2\r")
+  play_mixed_night(edit game, until: 27)
   tightened = game.ranges()
   expect game.screen.contains("Score 280") and tightened[1] != rough[1]
 
-  game.wait_until(33)
-  game.press("b0\r")
+  play_mixed_night(edit game, until: 33)
   expect game.screen.contains("Score -20")
   expect game.screen.contains("B Juniper  -300: you said Ground")
   game.press("b4\r")
   expect game.screen.contains("Score -20") and game.ranges() == tightened
 
-  game.wait_until(42)
-  game.press("c0\r")
-  game.wait_until(88)
+  play_mixed_night(edit game, until: 88)
   expect game.screen.contains("Night 1: 2 of 4 right, 260 points")
   expect game.screen.contains("B Juniper  -300: you said Ground")
   expect game.screen.contains("D Kestrel  set without a name")
@@ -466,8 +475,28 @@ test "on the last screen, q asks and a second quits, however small the window" {
 // Some of these have a job, and some have none. The last ones are Tab, Backspace, Delete, F5,
 // the keypad's 5, Ctrl-Q and Alt-Q.
 const other_keys: List<Text> = [
-  " ", "\r", ".", "a", "B", "l", "n", "[", "0", "1", "9", "w", "é", "\x1b[A", "\x1b[C", "\t",
-  "\x7f", "\x1b[3~", "\x1b[15~", "\x1b[E", "\x11", "\x1bq",
+  " ",
+  "\r",
+  ".",
+  "a",
+  "B",
+  "l",
+  "n",
+  "[",
+  "0",
+  "1",
+  "9",
+  "w",
+  "é",
+  up,
+  right,
+  "\t",
+  "\x7f",
+  "\x1b[3~",
+  "\x1b[15~",
+  "\x1b[E",
+  "\x11",
+  "\x1bq",
 ]
 
 type Step = small_q | capital_q | other_key(u8) | wait(u8) | shrink_window | restore_window

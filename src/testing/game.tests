@@ -5,6 +5,13 @@ import ../catalog
 import ../view
 import ./screen { Screen, text_of }
 
+// What a terminal sends for these keys.
+pub const escape = "\x1b"
+pub const up = "\x1b[A"
+pub const down = "\x1b[B"
+pub const right = "\x1b[C"
+pub const left = "\x1b[D"
+
 pub data Game { state: App, session: ui.Session, screen: Text = "" }
 
 pub fn Game.of(take state: App) -> Game {
