@@ -1,13 +1,8 @@
 // These tests look at where traces appear across the display, which mustn't tell what they are.
 import ./night { Night, Trace }
-import ./season { Season }
 import ./sketch
 import ./testing/display { Display, Ink }
-
-fn nights_of(seed: Int) -> List<Night> {
-  dealt = Season.new(seed)
-  [dealt.tonight] + dealt.to_come
-}
+import ./testing/nights { nights_of }
 
 // Visits each trace of the first thousand seeds, at that many ticks after it appears.
 fn for_each_trace(age: Int, visit: fn(Night, Size)) {

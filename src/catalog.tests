@@ -1,12 +1,12 @@
 import ./estimate { Estimate }
 import ./fleet
 import ./season { Season }
+import ./testing/nights { nights_of, nights_so_far }
 import ./testing/play
 import ./testing/screen { Screen, text_of }
 
 test "every craft appears when the catalog says that it should" (seed: Int) {
-  season = Season.new(seed)
-  for tonight in [season.tonight] + season.to_come {
+  for tonight in nights_of(seed) {
     for trace in tonight.traces {
       :craft(craft) = trace.source else continue
       for fixes in 0..=5 {
@@ -19,7 +19,7 @@ test "every craft appears when the catalog says that it should" (seed: Int) {
 
 // Counted from the names that were given, and not from the season's own count of fixes.
 fn right_names(season: Season, craft: Size) -> Int {
-  (season.past + [season.tonight]).sum(played => {
+  nights_so_far(season).sum(played => {
     played.traces.count(trace => trace.source == :craft(craft) and trace.call?.name == trace.source)
   })
 }

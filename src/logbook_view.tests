@@ -1,6 +1,7 @@
 // These tests use the logbook by its keys, and read the screen back.
 import ./testing/display { Display, Dot, Ink }
 import ./testing/game { Game, down, escape, left, right, up }
+import ./testing/nights { nights_so_far }
 import ./testing/orbit { Orbit }
 import ./testing/play
 import ./testing/screen { Screen, text_of }
@@ -319,7 +320,7 @@ test "every page tells of a finished night, in full, and keeps the truth until t
 ) {
   for state in play.logbook_moments(seed) {
     book = state.logbook else panic("the logbook is open")
-    nights = state.season.past + [state.season.tonight]
+    nights = nights_so_far(state.season)
     logged = nights[book.page]
     trace = logged.traces[book.selected]
     shown = Screen.of(state)

@@ -1,5 +1,6 @@
 import fnv
 import ./estimate { Range }
+import ./testing/nights { nights_of }
 
 fn width(range: Range) -> Int { range.high - range.low }
 
@@ -49,10 +50,10 @@ test "a night with no names ends when its last trace sets" {
 }
 
 test "a craft is the same on every night, so its fixes stay true" (seed: Int) {
-  season = Season.new(seed)
-  all = season.to_come[3].schedule.passes.map(pass => pass.craft)
+  nights = nights_of(seed)
+  all = nights[4].schedule.passes.map(pass => pass.craft)
   expect Set.of(all.map(craft => craft.name)).size == 9
-  for played in [season.tonight] + season.to_come {
+  for played in nights {
     for index, pass in played.schedule.passes { expect pass.craft == all[index] }
   }
 }
@@ -65,8 +66,7 @@ test "a seed always gives the same season" (seed: Int) {
 test "each seed keeps its catalog, times, letters and right names" {
   var dealt = ""
   for seed in -100..1000 {
-    season = Season.new(seed)
-    for tonight in [season.tonight] + season.to_come {
+    for tonight in nights_of(seed) {
       dealt.add("{tonight.now} {tonight.schedule.passes}")
       for trace in tonight.traces {
         dealt.add("{trace.source} {trace.signal.rise} {trace.signal.set}\n")
@@ -78,7 +78,7 @@ test "each seed keeps its catalog, times, letters and right names" {
 }
 
 test "a craft has the earlier letter when interference appears in the same second" {
-  second_night = Season.new(7).to_come[0]
+  second_night = nights_of(7)[1]
   expect second_night.traces[..2].map(trace => (trace.source, trace.signal.rise / 2))
     == [(Name.craft(1), 11), (Name.ground, 11)]
   expect second_night.schedule.passes[1].craft.name == "Thimble"

@@ -1,12 +1,8 @@
-fn night_of(seed: Int, crowding: Crowding) -> Night {
-  var rng = random.new(seed), tuning = random.stream(seed, 1)
-  craft = fleet.deal(edit rng)
-  make_night(craft, crowding, edit rng, edit tuning)
-}
+import ./testing/nights { nights_of }
 
 test "every candidate but one is heard once, among the interference" (seed: Int) {
-  for crowding in nights {
-    made = night_of(seed, crowding)
+  for index, made in nights_of(seed) {
+    crowding = nights[index]
     heard = made.traces.map(trace => trace.source).filter(source => source is not :ground)
     expect made.schedule.passes.size == crowding.candidates
     expect heard.size == crowding.candidates - 1 and Set.of(heard).size == heard.size
@@ -15,8 +11,7 @@ test "every candidate but one is heard once, among the interference" (seed: Int)
 }
 
 test "traces appear in order, soon after the start, each at its own frequency" (seed: Int) {
-  for crowding in nights {
-    made = night_of(seed, crowding)
+  for made in nights_of(seed) {
     expect made.traces.map(trace => trace.signal.rise).is_sorted()
     expect made.traces[0].signal.rise - made.now == 3
 
@@ -27,7 +22,7 @@ test "traces appear in order, soon after the start, each at its own frequency" (
 }
 
 test "no trace leaves the band" (seed: Int) {
-  for trace in night_of(seed, nights[4]).traces {
+  for trace in nights_of(seed)[4].traces {
     for tick in trace.signal.rise..trace.signal.set {
       expect 1.0 < trace.signal.khz_at(F64(tick)) < signal.band_khz - 1.0
     }
@@ -43,20 +38,21 @@ fn most_at_once(made: Night) -> Int {
 }
 
 test "each night is more crowded than the last, on the whole" {
+  seasons = List.filled_by(50, seed => nights_of(seed))
   var previous = 0
-  for crowding in nights {
-    var total = 0
-    for seed in 0..50 { total += most_at_once(night_of(seed, crowding)) }
+  for index in 0..nights.size {
+    total = seasons.sum(dealt => most_at_once(dealt[index]))
     expect total > previous
     previous = total
   }
 }
 
 test "any candidate may be the silent one, or the first to pass" {
-  for crowding in nights {
+  seasons = List.filled_by(200, seed => nights_of(seed))
+  for index, crowding in nights {
     var silent = Set<Int>(), first = Set<Int?>()
-    for seed in 0..200 {
-      made = night_of(seed, crowding)
+    for dealt in seasons {
+      made = dealt[index]
       first.add(made.schedule.passes.find_min_by(pass => pass.closest.actual))
       for craft in 0..crowding.candidates {
         if made.traces.all(trace => trace.source != :craft(craft)) { silent.add(craft) }
@@ -68,8 +64,8 @@ test "any candidate may be the silent one, or the first to pass" {
 }
 
 test "interference lasts as long as a pass might" (seed: Int) {
-  for crowding in nights {
-    for trace in night_of(seed, crowding).traces {
+  for made in nights_of(seed) {
+    for trace in made.traces {
       expect 38 <= (trace.signal.set - trace.signal.rise) / 2 <= 56
     }
   }

@@ -2,6 +2,7 @@ import ./estimate
 import ./schedule
 import ./testing/display { Display }
 import ./testing/game { Game, down, left, right, up }
+import ./testing/nights { nights_so_far }
 import ./testing/play
 import ./testing/screen { Screen, text_of }
 import ./testing/seed_three { listening_at, play_mixed_night }
@@ -182,7 +183,7 @@ test "a skip stops at the end of the night" {
 
 test "the title bar shows the night, the clock and all the points so far" (seed: Int) {
   for state in play.moments(seed) {
-    nights = state.season.past + [state.season.tonight]
+    nights = nights_so_far(state.season)
     score = nights.sum(played => played.traces.sum(points_of))
     second = state.season.tonight.now / 2
     expect Screen.of(state).title_bar()
@@ -248,7 +249,7 @@ test "a night's report says which craft kept silent, and nothing says so sooner"
 
 test "the season's report adds up all five nights, and ranks that" (seed: Int) {
   last = play.moments(seed).last() else panic("a season ends")
-  nights = last.season.past + [last.season.tonight]
+  nights = nights_so_far(last.season)
   points = nights.flat_map(played => played.traces.map(points_of))
   percent = points.sum() * 100 / (39 * 300)
   ranks = [

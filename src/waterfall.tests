@@ -3,8 +3,8 @@ import ./app { App }
 import ./logbook { Logbook }
 import ./night { Name }
 import ./schedule { Pass }
-import ./season { Season }
 import ./testing/display { Display, Dot, Ink }
+import ./testing/nights { nights_of }
 import ./testing/orbit { Orbit }
 import ./testing/play
 import ./testing/screen { Screen, text_of }
@@ -65,15 +65,13 @@ fn looks_different(a: Reading, b: Reading) -> Bool {
     }
 }
 
-fn last_night(seed: Int) -> Night { Season.new(seed).to_come[3] }
-
 // Where a pass is across that display, in dots.
 fn true_x(shown: Display, pass: Pass, heard: Signal, tick: F64) -> F64 {
   shown.x_of(F64(heard.start_hz) / 1000.0 - Orbit.of(pass).slide_since(heard.rise, tick))
 }
 
 test "each drawn trace shows its own craft's pass time, height and tumble" (seed: Int) {
-  tonight = last_night(seed)
+  tonight = nights_of(seed)[4]
   shown = tall_display(tonight, none)
   for index, trace in tonight.traces {
     reading = read_trace(tonight, index)
@@ -95,7 +93,7 @@ test "each drawn trace shows its own craft's pass time, height and tumble" (seed
 }
 
 test "any two craft in a night are drawn many dots apart in some feature" (seed: Int) {
-  tonight = last_night(seed)
+  tonight = nights_of(seed)[4]
   var readings = List<Reading>()
   for index, trace in tonight.traces {
     if trace.source is :ground { continue }
@@ -106,7 +104,7 @@ test "any two craft in a night are drawn many dots apart in some feature" (seed:
 }
 
 test "a trace creeps down without changing" {
-  var tonight = Season.new(1).tonight
+  var tonight = copy nights_of(1)[0]
   for _ in 0..30 { tonight.tick() }
   before = dots_drawn(tonight, 0)
   tonight.tick()
@@ -114,7 +112,7 @@ test "a trace creeps down without changing" {
 }
 
 test "every open trace has its letter on top, even where two cross" {
-  var tonight = last_night(each(0..3))
+  var tonight = copy nights_of(each(0..3))[4]
   while not tonight.is_over() {
     top = Display.drawn(tonight, screen.pane_size((80, 8))).letter_order()
     for index in 0..tonight.traces.size {
@@ -126,7 +124,7 @@ test "every open trace has its letter on top, even where two cross" {
 }
 
 test "it draws on a frame of any size" (columns: u8, rows: u8) {
-  _ = Display.drawn(after_it_sets(last_night(1), 0), (Int(columns), Int(rows)), 1)
+  _ = Display.drawn(after_it_sets(nights_of(1)[4], 0), (Int(columns), Int(rows)), 1)
 }
 
 // The next tests look at the display on the game's own screen, in the middle of play.
@@ -287,7 +285,7 @@ fn all_dots(tonight: Night) -> List<Dot> {
 }
 
 test "the noise creeps down, and doesn't flicker" {
-  var empty = Night.new(last_night(1).schedule)
+  var empty = Night.new(nights_of(1)[4].schedule)
   for _ in 0..20 {
     staying = all_dots(empty).filter(dot => dot.age < 79)
     empty.tick()
@@ -304,7 +302,7 @@ fn styles_drawn(tonight: Night, selected: Size?) -> List<Style> {
 }
 
 test "but for its slide, a steady craft looks just like interference until it's settled" {
-  passes = last_night(1).schedule
+  passes = nights_of(1)[4].schedule
   craft = passes.passes.find_where(pass => pass.craft.tumble is none) else panic("three are steady")
   var passing = Night.new(passes), ground = Night.new(passes)
   passing.add_craft(craft, 30_000)

@@ -1,5 +1,6 @@
 // Ways to play a season, to check that the scoring favors the one who watches the traces.
 import ../night { Name, Trace }
+import ../schedule { Prediction }
 import ../season { Season }
 import ../signal { seconds_in_view, ticks_per_second }
 import ./display { Display }
@@ -29,6 +30,11 @@ fn reader(seed: Int) -> Int {
   )
 }
 
+// The second at which a craft should appear, by the middles of its ranges.
+fn due_second(line: Prediction) -> Int {
+  line.closest.middle() - seconds_in_view(line.height.middle())
+}
+
 // The unheard craft that's due nearest to that second, or the ground if none is due about then.
 fn guess(season: Season, second: Int) -> Name {
   tonight = season.tonight
@@ -39,7 +45,7 @@ fn guess(season: Season, second: Int) -> Name {
     }
 
     line = season.prediction(craft)
-    error = (line.closest.middle() - seconds_in_view(line.height.middle()) - second).abs()
+    error = (due_second(line) - second).abs()
     if error < least_error and error <= (line.closest.high - line.closest.low) * 3 / 10 + 1 {
       (best, least_error) = (:craft(craft), error)
     }
@@ -70,9 +76,7 @@ fn due_nearest(season: Season) -> Name {
   })
 
   nearest = undimmed.min_by(craft => {
-    line = season.prediction(craft)
-    due = line.closest.middle() - seconds_in_view(line.height.middle())
-    (due * ticks_per_second - tonight.now).abs()
+    (due_second(season.prediction(craft)) * ticks_per_second - tonight.now).abs()
   })
 
   :craft(nearest else panic("the silent craft is never dimmed"))
