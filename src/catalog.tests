@@ -1,6 +1,7 @@
 import ./estimate { Estimate }
 import ./fleet
 import ./season { Season }
+import ./testing/game { Game }
 import ./testing/nights { nights_of, nights_so_far }
 import ./testing/play
 import ./testing/screen { Screen, text_of }
@@ -113,4 +114,29 @@ test "every range that can be dealt fits its column, and reads back the same" {
       expect features(line).size == 25 and screen.parse_prediction(features(line)) == line
     }
   }
+}
+
+test "the catalog shows each craft's ranges" {
+  line = Prediction {
+    closest: Range { low: 96, high: 120 },
+    height: Range { low: 1300, high: 1540 },
+    tumble: Range { low: 9, high: 33 },
+  }
+
+  expect features(line) == " 96-120 1300-1540 0.9-3.3"
+  game = Game.new(1)
+  expect game.screen.contains("2 Thimble {features(game.state.season.prediction(1))}")
+}
+
+test "picking a name describes it, sketches it and marks its pass time" {
+  var game = Game.new(3)
+  game.press(" ..........")
+  plain = game.shown().pane()[7].map(cell => cell.char)
+  expect not game.screen.contains("▐")
+  game.press("0")
+  expect game.screen.contains("stays straight") and not game.screen.contains("▐")
+  expect game.shown().pane()[7].map(cell => cell.char) != plain
+  game.press("2")
+  expect game.screen.contains("Thimble should appear at 6-32 s") and game.screen.contains("▐")
+  expect game.screen.contains("bends sharply") and game.screen.contains("about every 8.0 s")
 }

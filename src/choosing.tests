@@ -209,3 +209,79 @@ test "on any screen but the logbook, a digit marks its own line of the catalog, 
     }
   }
 }
+
+test "each key selects or picks what's shown beside it" {
+  var game = Game.new(3)
+  game.press(" ................")
+  expect Display.of(game.shown()).letter_order() == "ADCB"
+  for (key, trace) in [("b", 1), (right, 0), ("C", 2), (left, 3)] {
+    game.press(key)
+    expect game.state.selected() == trace
+  }
+
+  for (key, row) in [("3", 2), (up, 1), ("0", 4), (down, 0)] {
+    game.press(key)
+    expect game.state.picked == game.state.names()[row]
+  }
+
+  game.press("e5")
+  expect game.state.selected() is none and game.state.picked is none
+}
+
+test "each night starts paused, with nothing selected or picked" {
+  var game = Game.new(1)
+  game.press(" ")
+  while game.state.phase is :listening { game.press(".....") }
+  game.press("1 ")
+  expect game.screen.contains("Night 2: press Space to listen")
+  expect game.state.selected() is none and game.state.picked is none
+}
+
+// In this season's first night, A sets at 74 s, while B and C are open, and D appears at 75 s.
+fn just_after_a_sets() -> Game {
+  var game = Game.new(77)
+  game.press(" ")
+  while not game.screen.contains("set without a name") { game.press(".") }
+  expect game.screen.contains(" 74 s ")
+  game
+}
+
+fn Game.names_given(self) -> Int {
+  @state.season.tonight.traces.count(trace => trace.call is not none)
+}
+
+test "a late name doesn't go to a trace that has appeared since" {
+  var game = just_after_a_sets()
+  game.press(each(".1\r", "1.\r"))
+  expect game.names_given() == 0 and game.screen.contains("Score 0")
+}
+
+test "a name for a trace that has just set doesn't go to the one selected before" {
+  var game = just_after_a_sets()
+  game.press("ba1\r")
+  expect game.names_given() == 0
+}
+
+test "a second name for a trace doesn't go to the next one" {
+  var game = just_after_a_sets()
+  game.press("b1\rb2\r")
+  expect game.names_given() == 1
+}
+
+test "a pause shows the selected trace's line, and hides the verdicts" {
+  var game = just_after_a_sets()
+  game.press("b")
+  [selection, _] = game.shown().below_catalog() else panic("it has a verdict too")
+  game.press(" ")
+  expect game.shown().below_catalog() == [selection] and selection.starts_with("Trace B")
+}
+
+test "two traces in one column keep their letters on their own sides" {
+  // At 59 s, B is at 28.1 kHz and C is just to its right, at 28.7.
+  var game = Game.new(6)
+  game.press(" ")
+  game.wait(118 - game.state.season.tonight.now)
+  expect Display.of(game.shown()).letter_order() == "ABCD"
+  game.press("a{right}")
+  expect game.screen.contains("Trace B")
+}

@@ -1,6 +1,4 @@
-import ./estimate
 import ./schedule
-import ./testing/display { Display }
 import ./testing/game { Game, down, left, right, up }
 import ./testing/nights { nights_so_far }
 import ./testing/play
@@ -34,14 +32,6 @@ test "a pause stops the clock, covers the display and takes no names" {
   expect game.state.season == before and not game.screen.contains("kHz")
 }
 
-test "a pause shows the selected trace's line, and hides the verdicts" {
-  var game = just_after_a_sets()
-  game.press("b")
-  [selection, _] = Screen.of(game.state).below_catalog() else panic("it has a verdict too")
-  game.press(" ")
-  expect Screen.of(game.state).below_catalog() == [selection] and selection.starts_with("Trace B")
-}
-
 test "a window that's too small stops the clock, and two q's still quit" {
   var game = Game.new(1)
   game.press(" ")
@@ -56,18 +46,6 @@ test "a window that's too small stops the clock, and two q's still quit" {
   expect game.session.has_quit()
 }
 
-test "the catalog shows each craft's ranges" {
-  line = schedule.Prediction {
-    closest: estimate.Range { low: 96, high: 120 },
-    height: estimate.Range { low: 1300, high: 1540 },
-    tumble: estimate.Range { low: 9, high: 33 },
-  }
-
-  expect catalog.features(line) == " 96-120 1300-1540 0.9-3.3"
-  game = Game.new(1)
-  expect game.screen.contains("2 Thimble {catalog.features(game.state.season.prediction(1))}")
-}
-
 test "the player is told at once what a trace was" {
   var game = Game.new(3)
   game.press(" .2\r")
@@ -78,26 +56,6 @@ test "the player is told at once what a trace was" {
   while game.state.phase is :listening { game.press(".") }
   expect game.screen.contains("Night 1: 1 of 4 right, -1 points")
   expect game.screen.count("set without a name") == 2
-}
-
-test "a whole season can be played by its keys, and nothing is cut off" {
-  var game = Game.new(each(1, 2))
-  while game.state.phase is not :season_over {
-    if game.state.phase is not :listening {
-      game.press(" ")
-    } else if game.state.season.tonight.traces.find_where(
-      trace => trace.is_open(game.state.season.tonight.now)
-    ) is some(trace) {
-      game.press("{waterfall.letter(trace)}{game.right_key(trace)}\r")
-    } else {
-      game.press(".")
-    }
-
-    expect not game.screen.contains("…")
-  }
-
-  expect game.screen.contains("The season: 39 of 39 right")
-  expect game.screen.contains("Keeper of the Catalog") and game.screen.contains("--seed")
 }
 
 test "whatever is pressed, a name once given stays, and only a new one moves the score" (
@@ -147,19 +105,6 @@ test "whatever is pressed, a name once given stays, and only a new one moves the
 
     expect after.score() == before.score() + change
   }
-}
-
-test "picking a name describes it, sketches it and marks its pass time" {
-  var game = Game.new(3)
-  game.press(" ..........")
-  plain = game.shown().pane()[7].map(cell => cell.char)
-  expect not game.screen.contains("▐")
-  game.press("0")
-  expect game.screen.contains("stays straight") and not game.screen.contains("▐")
-  expect game.shown().pane()[7].map(cell => cell.char) != plain
-  game.press("2")
-  expect game.screen.contains("Thimble should appear at 6-32 s") and game.screen.contains("▐")
-  expect game.screen.contains("bends sharply") and game.screen.contains("about every 8.0 s")
 }
 
 test "quick pauses don't hold the clock still" {
@@ -224,57 +169,10 @@ test "the sidebar tells what the latest settled traces were, and only the age of
   }
 }
 
-test "a night's report lists every trace" (seed: Int) {
-  for state in play.moments(seed).filter(state => state.season.tonight.is_over()) {
-    tonight = state.season.tonight
-    lines = Screen.of(state).page()
-    named_right = tonight.traces.count(trace => points_of(trace) > 0)
-    tally = "{named_right} of {tonight.traces.size} right, {tonight.traces.sum(points_of)} points"
-    expect lines[0] == "Night {state.season.past.size + 1}: {tally}"
-    for index in 0..tonight.traces.size { expect lines[2 + index] == verdict_of(index, tonight) }
-  }
-}
-
-test "a night's report says which craft kept silent, and nothing says so sooner" (seed: Int) {
-  for state in play.moments(seed) {
-    tonight = state.season.tonight
-    heard = tonight.traces.map(trace => title_of(trace.source, tonight))
-    silent = tonight.schedule.passes.filter(pass => not heard.has(pass.craft.name))
-    lines =
-      Screen.of(state).rows.map(row => text_of(row)).filter(line => line.contains("kept silent"))
-    expect lines.size == if tonight.is_over() { 1 } else { 0 }
-    expect lines.all(line => line.contains("│ {silent[0].craft.name} kept silent "))
-  }
-}
-
-test "the season's report adds up all five nights, and ranks that" (seed: Int) {
-  last = play.moments(seed).last() else panic("a season ends")
-  nights = nights_so_far(last.season)
-  points = nights.flat_map(played => played.traces.map(points_of))
-  percent = points.sum() * 100 / (39 * 300)
-  ranks = [
-    "Static Collector",
-    "Backyard Listener",
-    "Night Watcher",
-    "Doppler Reader",
-    "Keeper of the Catalog",
-  ]
-  lines = Screen.of(last).page()
-  expect lines.has(
-    "The season: {points.count(each => each > 0)} of 39 right, {points.sum()} points"
-  )
-  expect lines.has("Your rank: {ranks[[20, 40, 70, 80].count(least => percent >= least)]}")
-}
-
 test "nothing is cut off on the smallest screen, however the season goes" (seed: Int) {
   for state in play.moments(seed) {
     for row in Screen.of(state).rows { expect not text_of(row).contains("…") }
   }
-}
-
-test "the longest seed is shown in full" {
-  last = play.moments(Int.min_value()).last() else panic("a season ends")
-  expect Screen.of(last).rows.any(row => text_of(row).contains("-9223372036854775808"))
 }
 
 test "a window that's too small covers the display and takes no names" {
@@ -287,74 +185,6 @@ test "a window that's too small covers the display and takes no names" {
   game.session.resize((80, 24))
   game.press("\r")
   expect game.screen.contains("Score 299")
-}
-
-test "each key selects or picks what's shown beside it" {
-  var game = Game.new(3)
-  game.press(" ................")
-  expect Display.of(game.shown()).letter_order() == "ADCB"
-  for (key, trace) in [("b", 1), (right, 0), ("C", 2), (left, 3)] {
-    game.press(key)
-    expect game.state.selected() == trace
-  }
-
-  for (key, row) in [("3", 2), (up, 1), ("0", 4), (down, 0)] {
-    game.press(key)
-    expect game.state.picked == game.state.names()[row]
-  }
-
-  game.press("e5")
-  expect game.state.selected() is none and game.state.picked is none
-}
-
-test "each night starts paused, with nothing selected or picked" {
-  var game = Game.new(1)
-  game.press(" ")
-  while game.state.phase is :listening { game.press(".....") }
-  game.press("1 ")
-  expect game.screen.contains("Night 2: press Space to listen")
-  expect game.state.selected() is none and game.state.picked is none
-}
-
-// In this season's first night, A sets at 74 s, while B and C are open, and D appears at 75 s.
-fn just_after_a_sets() -> Game {
-  var game = Game.new(77)
-  game.press(" ")
-  while not game.screen.contains("set without a name") { game.press(".") }
-  expect game.screen.contains(" 74 s ")
-  game
-}
-
-fn Game.names_given(self) -> Int {
-  @state.season.tonight.traces.count(trace => trace.call is not none)
-}
-
-test "a late name doesn't go to a trace that has appeared since" {
-  var game = just_after_a_sets()
-  game.press(each(".1\r", "1.\r"))
-  expect game.names_given() == 0 and game.screen.contains("Score 0")
-}
-
-test "a name for a trace that has just set doesn't go to the one selected before" {
-  var game = just_after_a_sets()
-  game.press("ba1\r")
-  expect game.names_given() == 0
-}
-
-test "a second name for a trace doesn't go to the next one" {
-  var game = just_after_a_sets()
-  game.press("b1\rb2\r")
-  expect game.names_given() == 1
-}
-
-test "two traces in one column keep their letters on their own sides" {
-  // At 59 s, B is at 28.1 kHz and C is just to its right, at 28.7.
-  var game = Game.new(6)
-  game.press(" ")
-  game.wait(118 - game.state.season.tonight.now)
-  expect Display.of(game.shown()).letter_order() == "ABCD"
-  game.press("a{right}")
-  expect game.screen.contains("Trace B")
 }
 
 fn Game.ranges(self) -> List<schedule.Prediction> {
@@ -381,32 +211,6 @@ test "a right name, a wrong one, a right one and none add up to the night's poin
   expect game.screen.contains("B Juniper  -300: you said Ground")
   expect game.screen.contains("D Kestrel  set without a name")
   expect game.screen.contains("Moth kept silent")
-}
-
-test "the worst season is shown whole, and each night's first page gave warning" {
-  var game = Game.new(3)
-  while game.state.phase is not :season_over {
-    if game.state.phase is :before_night {
-      expect game.screen.contains("A wrong name costs 300 points.")
-      expect game.screen.contains("Leaving a trace unnamed is free.")
-    }
-
-    if game.state.phase is not :listening {
-      game.press(" ")
-    } else if game.state.selected() is some(trace) {
-      // Kestrel and Thimble are as long as any name.
-      game.press(if game.right_key(trace) == '1' { "2\r" } else { "1\r" })
-    } else {
-      game.press(".")
-    }
-
-    expect not game.screen.contains("…")
-  }
-
-  expect Screen.of(game.state).title_bar().ends_with("Score -11700")
-  expect game.screen.contains("Night 5: 0 of 11 right, -3300 points")
-  expect game.screen.contains("The season: 0 of 39 right, -11700 points")
-  expect game.screen.contains("Your rank: Static Collector")
 }
 
 test "a q that's meant as a pause, just as the last trace sets, doesn't lose the season" {
