@@ -51,7 +51,16 @@ fn press_q(edit state: App) {
 }
 
 fn press_n(edit state: App, has_room: Bool) {
-  // An n never withdraws its own question, but by answering it.
+  // It keeps the season, or else starts the next one afresh while the player isn't listening.
+  claim state.season == old state.season
+    or (old state.phase is not :listening and is_next_season(state, old state))
+
+  // The harm to rule out: one n takes away a season that has begun.
+  claim if (old state).has_season_to_lose() and old state.question is not some(:new_season) {
+    state.season == old state.season
+  }
+
+  // Its own question stands until an n answers it.
   claim if old state.question is some(:new_season) {
     state == old state or is_next_season(state, old state)
   }
