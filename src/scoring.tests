@@ -17,6 +17,16 @@ test "a name scores by when Enter is pressed, and not by when it was picked" {
   expect game.screen.contains("Score 290")
 }
 
+test "README.md's first trace goes just as it says" {
+  expect Game.new(3).screen.contains("2 Thimble   26-50   270-510 6.8-9.2")
+  expect listening_at(17).screen.contains("Trace A, since 17 s")
+  expect listening_at(55).screen.contains("A Thimble  set without a name")
+  var game = listening_at(45)
+  game.press("2\r")
+  expect game.screen.contains("A Thimble  right, +244") and game.screen.contains("Trace B,")
+  expect game.screen.contains("2 Thimble   30-46   320-480 7.2-8.8")
+}
+
 test "the player is told at once what a trace was" {
   var game = Game.new(3)
   game.press(" .2\r")
